@@ -1,0 +1,2 @@
+# Answer sheet scanner
+A simulated mark-reading scanner, for testing an exam board's intake software over TCP.

@@ -1,0 +1,38 @@
+// The picture of a sheet: a rectangle of cells, each with a darkness.
+
+pub const min_width = 3  // An edge on each side, and a column for bubbles between them.
+pub const max_width = 64
+pub const max_height = 256
+
+// 0 is clean paper, and 9 is solid black.
+pub type Darkness = u8 where it <= 9
+
+// The lines run from top to bottom, and each one's cells from left to right.
+pub data Grid { width: Int, lines: List<List<Darkness>> }
+  where min_width <= width <= max_width
+    and 1 <= lines.size <= max_height
+    and every line in lines { line.size == width }
+
+// Reads lines of digits with a slash between them, as in "9070/0000/9007".
+pub fn parse(text: Str) -> Grid? {
+  var lines = List<List<Darkness>>()
+  for digits in text.split('/') {
+    if lines.size == max_height { return none }
+    lines.push(try parse_line(digits))
+  }
+
+  width = (try lines.first()).size
+  if width < min_width or lines.any(line => line.size != width) { return none }
+  Grid { width, lines }
+}
+
+fn parse_line(digits: Str) -> List<Darkness>? {
+  if digits.size > max_width { return none }
+  var cells = List<Darkness>()
+  for digit in digits.bytes {
+    if not digit.is_digit() { return none }
+    cells.push(digit - '0')
+  }
+
+  cells
+}

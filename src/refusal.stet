@@ -1,0 +1,6 @@
+// Why a request was refused. The caller gets "ERR" and the case's name, and nothing has changed.
+pub type Refusal =
+  | unknown_command
+  | bad_arguments  // The command has too many or too few.
+  | bad_grid
+  | full  // The machine has no room for more sheets.

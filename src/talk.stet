@@ -1,0 +1,58 @@
+// Handles one connection: it reads each line, carries out the request, and sends the reply.
+import net
+import shared_state
+import tasks
+import server/config
+import server/listener
+import ./machine { Scanner }
+import ./protocol { Request }
+import ./refusal { Refusal }
+
+const max_line_size = 65_536
+
+pub const options: listener.Options = listener.Options {
+  idle_timeout: 5m,
+  request_read_timeout: 30s,
+  shutdown_timeout: 4s,
+  files_per_connection: 0,
+  memory_per_connection: 4 * max_line_size,
+  limits: tasks.Limits { cpu: :per_slice(10s), memory: 16 << 20 },
+}
+
+pub fn handle_connection(edit connection: listener.Connection) {
+  loop {
+    connection.mark_idle()  // A shutdown doesn't wait for a connection that is between requests.
+    line = connection.read_line(max_line_size)
+    reply = respond(protocol.parse(line)) catch reason {
+      // The caller may be speaking another protocol, so its later lines mustn't run as commands.
+      if reason is :unknown_command { return connection.send("ERR {reason.name}\n") }
+      "ERR {reason.name}"
+    }
+
+    connection.send("{reply}\n")
+  }
+}
+
+// Each request is one call on the machine, so no other caller can act in the middle of it.
+fn respond(request: Request) -> Text {
+  match request {
+    :load(grid) => {
+      if not config.has_memory_for_growth() { fail Refusal.full }
+      id = shared_state.change(Scanner, (scanner, _) => scanner.load(grid))
+      "OK sheet={id}"
+    }
+    :count => {
+      counts = shared_state.read(Scanner, scanner => scanner.counts())
+      "OK loaded={counts.loaded} hopper={counts.hopper}"
+    }
+  }
+}
+
+// The listener calls this whenever a connection ends, unless handle_connection returned normally.
+pub fn send_goodbye(socket: net.Conn, reason: listener.EndReason) {
+  match reason {
+    :full => _ = Net.write(socket, "ERR overloaded\n")
+    :too_long => _ = Net.write(socket, "ERR line_too_long\n")
+    :draining | :idle | :stopped(_) | :closed | :aborted => {}
+  }
+}
