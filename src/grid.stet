@@ -7,6 +7,10 @@ pub const max_height = 256
 // 0 is clean paper, and 9 is solid black.
 pub type Darkness = u8 where it <= 9
 
+// Between these two, a cell could be either a light mark or a poor erasure.
+pub const max_faint = 3
+pub const min_dark = 6
+
 // The lines run from top to bottom, and each one's cells from left to right.
 pub data Grid { width: Int, lines: List<List<Darkness>> }
   where min_width <= width <= max_width
