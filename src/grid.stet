@@ -17,6 +17,11 @@ pub data Grid { width: Int, lines: List<List<Darkness>> }
     and 1 <= lines.size <= max_height
     and every line in lines { line.size == width }
 
+// A run of lines or columns, from `start` up to but not including `end`.
+pub data Span { start: Size, end: Size } where start < end
+
+pub fn Grid.left_edge(self) -> List<Darkness> { @lines.map(line => line[0]) }
+
 // Reads lines of digits with a slash between them, as in "9070/0000/9007".
 pub fn parse(text: Str) -> Grid? {
   var lines = List<List<Darkness>>()
