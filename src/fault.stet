@@ -3,3 +3,4 @@ pub type Fault =
   | smudged_timing  // A cell of the timing track is neither faint nor dark.
   | timing_count(expected: Size, found: Size)
   | uneven_timing  // One step between timing marks is at least twice another.
+  | too_narrow     // The form has bubbles on or beyond the sheet's far edge.

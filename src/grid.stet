@@ -22,6 +22,13 @@ pub data Span { start: Size, end: Size } where start < end
 
 pub fn Grid.left_edge(self) -> List<Darkness> { @lines.map(line => line[0]) }
 
+// The cells where some lines cross some columns.
+pub fn Grid.patch(self, lines: Span, columns: Span) -> List<Darkness> {
+  require lines.end <= @lines.size and columns.end <= @width
+
+  @lines[lines.start..lines.end].flat_map(line => copy line[columns.start..columns.end])
+}
+
 // Reads lines of digits with a slash between them, as in "9070/0000/9007".
 pub fn parse(text: Str) -> Grid? {
   var lines = List<List<Darkness>>()
