@@ -21,6 +21,12 @@ pub data Grid { width: Int, lines: List<List<Darkness>> }
 pub data Span { start: Size, end: Size } where start < end
 
 pub fn Grid.left_edge(self) -> List<Darkness> { @lines.map(line => line[0]) }
+pub fn Grid.right_edge(self) -> List<Darkness> { @lines.map(line => line[@width - 1]) }
+
+// The same sheet, given half a turn.
+pub fn Grid.turned(self) -> Grid {
+  Grid { width: @width, lines: @lines.reversed().map(line => line.reversed()) }
+}
 
 // The cells where some lines cross some columns.
 pub fn Grid.patch(self, lines: Span, columns: Span) -> List<Darkness> {

@@ -11,3 +11,7 @@ test "a grid is from 3 by 1 to 64 by 256" {
   expect parse(blank(64, 256)) is not none
   expect parse(each(blank(2, 1), blank(65, 1), blank(3, 257))) is none
 }
+
+test "half a turn reverses both the lines and the columns" {
+  expect parse("123/456")?.turned() == parse("654/321")
+}

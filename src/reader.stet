@@ -2,19 +2,32 @@
 import ./bubbles { Row }
 import ./fault { Fault }
 import ./form { Form }
-import ./grid { Grid }
+import ./grid { Darkness, Grid, max_faint }
 import ./timing
 
-pub type Reading = rows(rows: List<Row>) | unreadable(Fault)
+pub type Orientation = upright | upside_down
+
+pub type Reading = rows(orientation: Orientation, rows: List<Row>) | unreadable(Fault)
 
 pub fn Reading.is_confident(self) -> Bool {
-  self is :rows(rows) and rows.all(row => row.answer is not :ambiguous)
+  self is :rows(_, rows) and rows.all(row => row.answer is not :ambiguous)
 }
 
 pub fn read_sheet(form: Form, sheet: Grid) -> Reading {
-  rows = read_upright(form, sheet) catch fault { return :unreadable(fault) }
-  :rows(rows)
+  orientation = orientation_of(sheet) else return :unreadable(:both_edges)
+  upright = if orientation is :upright { sheet } else { sheet.turned() }
+  rows = read_upright(form, upright) catch fault { return :unreadable(fault) }
+  :rows(orientation, rows)
 }
+
+// The timing marks are printed on the left. If both edges have ink, the one with the right count of
+// marks can't be trusted, since it might be dirt and the other a damaged track.
+fn orientation_of(sheet: Grid) -> Orientation? {
+  if not has_ink(sheet.right_edge()) { return :upright }
+  if has_ink(sheet.left_edge()) { none } else { :upside_down }
+}
+
+fn has_ink(edge: [Darkness]) -> Bool { edge.any(cell => cell > max_faint) }
 
 fn read_upright(form: Form, sheet: Grid) -> List<Row> {
   marks = timing.find_rows(sheet.left_edge(), form.rows.size)

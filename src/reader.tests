@@ -8,7 +8,7 @@ fn scan(blocks: Str, lines: [Str]) -> Reading {
 }
 
 fn Reading.answers(self) -> List<Answer> {
-  :rows(rows) = self else panic("it's unreadable")
+  :rows(_, rows) = self else panic("it's unreadable")
   rows.map(row => row.answer)
 }
 
@@ -38,4 +38,22 @@ test "no row is read from a sheet that doesn't match the form" {
   expect scan("2:1,2", ["9090"]) == :unreadable(:timing_count(2, 1))
   expect scan("1:1,3", ["9900"]) == :unreadable(:too_narrow)
   expect not scan("2:1,2", ["9090"]).is_confident()
+}
+
+test "an upside-down sheet is turned before it's read" {
+  upright = scan("2:1,2,3", ["99200", "00000", "90090", "00000"])
+  turned = scan("2:1,2,3", ["00000", "09009", "00000", "00299"])
+  :rows(:upright, rows) = upright else panic("it's upright")
+  expect upright.answers() == [:choice(0), :choice(2)]
+  expect turned == :rows(:upside_down, rows)
+}
+
+test "a sheet with ink on both edges isn't read either way up" {
+  expect scan("2:1,2", ["9900", "0004", "9090"]) == :unreadable(:both_edges)
+  expect scan("2:1,2", ["9909", "0000", "0099"]) == :unreadable(:both_edges)
+  expect scan("2:1,2", ["9900", "0003", "9090"]).is_confident()
+}
+
+test "a sheet with clean edges has no timing marks" {
+  expect scan("1:1,2", ["0900"]) == :unreadable(:timing_count(1, 0))
 }
