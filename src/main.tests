@@ -1,6 +1,6 @@
 // These tests run the real main on a simulated network and clock.
 import tasks
-import server/scenarios { checkpoint, send_sigterm, write_bytes }
+import server/scenarios { checkpoint, close, send_sigterm, wait, write_bytes }
 
 fn with_server(scenario: fn()) {
   scenarios.run(main, settings: ["--listen", "127.0.0.1:8090"], scenario)
@@ -17,14 +17,61 @@ test "callers share one hopper" with scenarios {
   with_server(() => {
     expect ask_as("ann", "LOAD 9090") == "OK sheet=1"
     expect ask_as("bob", "LOAD 9000/0000\r") == "OK sheet=2"
-    expect ask("COUNT") == "OK loaded=2 hopper=2"
+    expect ask("COUNT") == "OK loaded=2 hopper=2 path=0"
+  })
+}
+
+// Loads one sheet, and feeds it against a form of two rows with three bubbles each.
+fn feed(sheet: Str) -> Text {
+  expect ask("FORM 2:1,2,3") == "OK"
+  expect ask("LOAD {sheet}").starts_with("OK")
+  ask("FEED")
+}
+
+test "a fed sheet is reported with its answers, its erasures and which way up it was"
+    with scenarios {
+  (sheet, report) = each(
+    ("99000/00000/90090", "clear orientation=upright answers=A,C erasures=none"),
+    ("09009/00000/00099", "clear orientation=upside_down answers=A,C erasures=none"),
+    ("93820/00000/90300", "clear orientation=upright answers=B,- erasures=1A,1C,2B"),
+    ("99900/00000/90090", "ambiguous orientation=upright answers=?,C erasures=none"),
+    ("99000/00000/00090", "timing_count expected=2 found=1"),
+    ("99000/00000/50090", "smudged_timing"),
+    ("99000/00009/90090", "both_edges"),
+    ("9900/0000/9000", "too_narrow"),
+  )
+  with_server(() => { expect feed(sheet) == "OK sheet=1 status={report}" })
+}
+
+test "a feed needs a form, a sheet and an empty path" with scenarios {
+  with_server(() => {
+    expect ask("FEED") == "ERR no_form"
+    expect ask("FORM 1:1,1") == "ERR bad_form"
+    expect ask("FORM 1:1") == "OK"
+    expect ask("FEED") == "ERR hopper_empty"
+    expect ask("LOAD 990\nLOAD 900") == "OK sheet=1\nOK sheet=2"
+    expect ask("FEED").starts_with("OK sheet=1 ")
+    expect ask("FEED") == "ERR path_occupied"
+    expect ask("COUNT") == "OK loaded=2 hopper=1 path=1"
+  })
+}
+
+test "a sheet keeps its reading in the path, though its caller leaves and the form changes"
+    with scenarios {
+  with_server(() => {
+    expect ask("PATH") == "ERR path_empty"
+    report = feed("99000/00000/90090")
+    close("operator")
+    wait(10m, jumps: 2)
+    expect ask_as("ann", "FORM 1:1") == "OK"
+    expect ask_as("ann", "PATH") == report
   })
 }
 
 test "a malformed request is refused, and the connection carries on" with scenarios {
   with_server(() => {
     expect ask("LOAD\nLOAD 90x0\nCOUNT all\nCOUNT")
-      == "ERR bad_arguments\nERR bad_grid\nERR bad_arguments\nOK loaded=0 hopper=0"
+      == "ERR bad_arguments\nERR bad_grid\nERR bad_arguments\nOK loaded=0 hopper=0 path=0"
   })
 }
 

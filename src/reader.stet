@@ -9,8 +9,14 @@ pub type Orientation = upright | upside_down
 
 pub type Reading = rows(orientation: Orientation, rows: List<Row>) | unreadable(Fault)
 
-pub fn Reading.is_confident(self) -> Bool {
-  self is :rows(_, rows) and rows.all(row => row.answer is not :ambiguous)
+// Only a clear sheet has been read with confidence.
+pub type Status = clear | ambiguous | unreadable(Fault)
+
+pub fn Reading.status(self) -> Status {
+  match self {
+    :rows(_, rows) => if rows.any(row => row.answer is :ambiguous) { :ambiguous } else { :clear }
+    :unreadable(fault) => :unreadable(fault)
+  }
 }
 
 pub fn read_sheet(form: Form, sheet: Grid) -> Reading {

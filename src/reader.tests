@@ -25,19 +25,19 @@ test "each row is read on the lines of its timing mark, in the columns of the fo
     "98000020",
   ])
   expect reading.answers() == [:choice(1), :blank, :choice(0)]
-  expect reading.is_confident()
+  expect reading.status() == :clear
 }
 
 test "an ambiguous row doesn't spoil the others, but the sheet isn't read with confidence" {
   reading = scan("2:1,2", ["9990", "0000", "9090"])
   expect reading.answers() == [:ambiguous, :choice(1)]
-  expect not reading.is_confident()
+  expect reading.status() == :ambiguous
 }
 
 test "no row is read from a sheet that doesn't match the form" {
   expect scan("2:1,2", ["9090"]) == :unreadable(:timing_count(2, 1))
   expect scan("1:1,3", ["9900"]) == :unreadable(:too_narrow)
-  expect not scan("2:1,2", ["9090"]).is_confident()
+  expect scan("2:1,2", ["9090"]).status() == :unreadable(:timing_count(2, 1))
 }
 
 test "an upside-down sheet is turned before it's read" {
@@ -51,7 +51,7 @@ test "an upside-down sheet is turned before it's read" {
 test "a sheet with ink on both edges isn't read either way up" {
   expect scan("2:1,2", ["9900", "0004", "9090"]) == :unreadable(:both_edges)
   expect scan("2:1,2", ["9909", "0000", "0099"]) == :unreadable(:both_edges)
-  expect scan("2:1,2", ["9900", "0003", "9090"]).is_confident()
+  expect scan("2:1,2", ["9900", "0003", "9090"]).status() == :clear
 }
 
 test "a sheet with clean edges has no timing marks" {

@@ -3,4 +3,9 @@ pub type Refusal =
   | unknown_command
   | bad_arguments  // The command has too many or too few.
   | bad_grid
+  | bad_form
   | full  // The machine has no room for more sheets.
+  | no_form
+  | hopper_empty
+  | path_occupied  // The last sheet is still waiting for its command.
+  | path_empty

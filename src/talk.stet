@@ -7,6 +7,7 @@ import server/listener
 import ./machine { Scanner }
 import ./protocol { Request }
 import ./refusal { Refusal }
+import ./reply
 
 const max_line_size = 65_536
 
@@ -23,28 +24,31 @@ pub fn handle_connection(edit connection: listener.Connection) {
   loop {
     connection.mark_idle()  // A shutdown doesn't wait for a connection that is between requests.
     line = connection.read_line(max_line_size)
-    reply = respond(protocol.parse(line)) catch reason {
+    response = respond(protocol.parse(line)) catch reason {
       // The caller may be speaking another protocol, so its later lines mustn't run as commands.
       if reason is :unknown_command { return connection.send("ERR {reason.name}\n") }
       "ERR {reason.name}"
     }
 
-    connection.send("{reply}\n")
+    connection.send("{response}\n")
   }
 }
 
 // Each request is one call on the machine, so no other caller can act in the middle of it.
 fn respond(request: Request) -> Text {
   match request {
+    :set_form(form) => {
+      shared_state.change(Scanner, (scanner, _) => scanner.set_form(form))
+      "OK"
+    }
     :load(grid) => {
       if not config.has_memory_for_growth() { fail Refusal.full }
       id = shared_state.change(Scanner, (scanner, _) => scanner.load(grid))
       "OK sheet={id}"
     }
-    :count => {
-      counts = shared_state.read(Scanner, scanner => scanner.counts())
-      "OK loaded={counts.loaded} hopper={counts.hopper}"
-    }
+    :feed => reply.scan(shared_state.change(Scanner, (scanner, _) => scanner.feed()))
+    :path => reply.scan(shared_state.read(Scanner, scanner => scanner.waiting()))
+    :count => reply.counts(shared_state.read(Scanner, scanner => scanner.counts()))
   }
 }
 

@@ -1,0 +1,48 @@
+// The wording of replies. README.md describes it.
+import ./bubbles { Answer, Row }
+import ./machine { Counts, Scan }
+import ./reader { Status }
+
+pub fn counts(all: Counts) -> Text { "OK loaded={all.loaded} hopper={all.hopper} path={all.path}" }
+
+pub fn scan(fed: Scan) -> Text {
+  details = match fed.reading {
+    :rows(orientation, rows) =>
+      " orientation={orientation.name} answers={answers(rows)} erasures={erasures(rows)}"
+    :unreadable(:timing_count(expected, found)) => " expected={expected} found={found}"
+    :unreadable(_) => ""
+  }
+
+  "OK sheet={fed.id} status={status_word(fed.reading.status())}{details}"
+}
+
+table status_word(status: Status) -> Str {
+  :clear                           => "clear"
+  :ambiguous                       => "ambiguous"
+  :unreadable(:both_edges)         => "both_edges"
+  :unreadable(:smudged_timing)     => "smudged_timing"
+  :unreadable(:timing_count(_, _)) => "timing_count"
+  :unreadable(:uneven_timing)      => "uneven_timing"
+  :unreadable(:too_narrow)         => "too_narrow"
+}
+
+fn answers(rows: [Row]) -> Text { rows.map(row => answer_symbol(row.answer)).join(",") }
+
+fn answer_symbol(answer: Answer) -> Text {
+  match answer {
+    :choice(bubble) => letter(bubble)
+    :blank => "-"
+    :ambiguous => "?"
+  }
+}
+
+fn erasures(rows: [Row]) -> Text {
+  var places = List<Text>()
+  for at, row in rows {
+    for bubble in row.erasures { places.push("{at + 1}{letter(bubble)}") }
+  }
+
+  if places.is_empty() { "none" } else { places.join(",") }
+}
+
+fn letter(bubble: Size) -> Text { "ABCDEFGHIJKLMNOPQRSTUVWXYZ"[bubble..bubble + 1] }
