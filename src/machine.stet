@@ -2,7 +2,7 @@
 import shared_state { SharedState, Table, Visitor }
 import ./form { Form }
 import ./grid { Grid }
-import ./reader { Reading }
+import ./reader { Reading, Status }
 import ./refusal { Refusal }
 
 const max_sheets = 20_000
@@ -15,7 +15,9 @@ pub type SheetId = Int
 // A sheet that has been fed, and what was read from it.
 pub data Scan { id: SheetId, reading: Reading }
 
-pub data Counts { loaded: Int, hopper: Int, path: Int }
+pub type Tray = accepted | aside
+
+pub data Counts { loaded: Int, hopper: Int, path: Int, accepted: Int, aside: Int }
 
 pub type Machine {
   form: Frozen<Form>? = none,
@@ -23,17 +25,34 @@ pub type Machine {
   next_to_feed: SheetId = 1,
   hopper: Table<SheetId, Grid> = Table(),
   path: Scan? = none,
+  accepted: Table<SheetId, Status> = Table(),
+  aside: Table<SheetId, Status> = Table(),
 }
   // No sheet is lost or counted twice.
-  claim @hopper.size() + count_in(@path) == @loaded
+  claim @hopper.size() + count_in(@path) + @accepted.size() + @aside.size() == @loaded
   claim 1 <= @next_to_feed <= @loaded + 1
   claim every id: SheetId { @hopper.has(id) == (@next_to_feed <= id <= @loaded) }
+  claim every id: SheetId {
+    Int(is_in(@path, id)) + Int(@accepted.has(id)) + Int(@aside.has(id))
+      == Int(1 <= id < @next_to_feed)
+  }
+
+  // The accepted stack has only sheets that were read with confidence.
+  claim every id: SheetId {
+    if @accepted.get(id) is some(status) { status is :clear }
+  }
+
+spec fn is_in(path: Scan?, id: SheetId) -> Bool { path is some(scan) and scan.id == id }
 
 fn count_in(path: Scan?) -> Int {
   if path is none { 0 } else { 1 }
 }
 
-fn Machine.visit_tables(edit self, edit visitor: Visitor) { @hopper.visit(edit visitor) }
+fn Machine.visit_tables(edit self, edit visitor: Visitor) {
+  @hopper.visit(edit visitor)
+  @accepted.visit(edit visitor)
+  @aside.visit(edit visitor)
+}
 
 pub fn new() -> SharedState<Machine> { shared_state.new(Machine {}, Machine.visit_tables) }
 
@@ -63,6 +82,34 @@ pub fn Machine.feed(edit self) -> Scan {
 
 pub fn Machine.waiting(self) -> Scan { @path else fail Refusal.path_empty }
 
+// Moves the waiting sheet to a tray, and returns that tray. It's the one that was asked for, unless
+// the sheet has to be diverted.
+pub fn Machine.eject(edit self, id: SheetId, wanted: Tray) -> Tray {
+  scan = @waiting()
+  if scan.id != id { fail Refusal.wrong_sheet }
+  status = scan.reading.status()
+  tray = if status is :clear { wanted } else { Tray.aside }
+  @path = none
+  match tray {
+    :accepted => @accepted.put(id, status)
+    :aside => @aside.put(id, status)
+  }
+
+  tray
+}
+
+// Lists a tray's sheets, in the order that they arrived.
+pub fn Machine.contents(self, tray: Tray) -> List<(SheetId, Status)> {
+  sheets = if tray is :accepted { @accepted } else { @aside }
+  sheets.keys().sorted().map(id => (id, sheets.at(id)))
+}
+
 pub fn Machine.counts(self) -> Counts {
-  Counts { loaded: @loaded, hopper: @hopper.size(), path: count_in(@path) }
+  Counts {
+    loaded: @loaded,
+    hopper: @hopper.size(),
+    path: count_in(@path),
+    accepted: @accepted.size(),
+    aside: @aside.size(),
+  }
 }

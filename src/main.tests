@@ -17,7 +17,7 @@ test "callers share one hopper" with scenarios {
   with_server(() => {
     expect ask_as("ann", "LOAD 9090") == "OK sheet=1"
     expect ask_as("bob", "LOAD 9000/0000\r") == "OK sheet=2"
-    expect ask("COUNT") == "OK loaded=2 hopper=2 path=0"
+    expect ask("COUNT") == "OK loaded=2 hopper=2 path=0 accepted=0 aside=0"
   })
 }
 
@@ -52,7 +52,7 @@ test "a feed needs a form, a sheet and an empty path" with scenarios {
     expect ask("LOAD 990\nLOAD 900") == "OK sheet=1\nOK sheet=2"
     expect ask("FEED").starts_with("OK sheet=1 ")
     expect ask("FEED") == "ERR path_occupied"
-    expect ask("COUNT") == "OK loaded=2 hopper=1 path=1"
+    expect ask("COUNT") == "OK loaded=2 hopper=1 path=1 accepted=0 aside=0"
   })
 }
 
@@ -68,10 +68,72 @@ test "a sheet keeps its reading in the path, though its caller leaves and the fo
   })
 }
 
+test "a clear sheet goes to whichever tray the caller chooses" with scenarios {
+  with_server(() => {
+    _ = feed("99000/00000/90090")
+    expect ask("STACK 1") == "OK sheet=1 tray=accepted"
+    _ = feed("99000/00000/90090")
+    expect ask("ASIDE 2") == "OK sheet=2 tray=aside"
+    _ = feed("90000/00000/90000")
+    expect ask("STACK 3") == "OK sheet=3 tray=accepted"
+    expect ask("TRAY accepted\nTRAY aside") == "OK 1=clear 3=clear\nOK 2=clear"
+    expect ask("COUNT") == "OK loaded=3 hopper=0 path=0 accepted=2 aside=1"
+  })
+}
+
+test "a sheet that wasn't read with confidence is diverted, even if it's to be stacked"
+    with scenarios {
+  (sheet, status) = each(
+    ("99900/00000/90090", "ambiguous"),
+    ("99000/00000/00090", "timing_count"),
+    ("99000/00000/90090/00000/90000", "timing_count"),
+    ("99000/00000/50090", "smudged_timing"),
+    ("99000/00009/90090", "both_edges"),
+    ("9900/0000/9000", "too_narrow"),
+  )
+  with_server(() => {
+    _ = feed(sheet)
+    expect ask("STACK 1") == "DIVERTED sheet=1 tray=aside"
+    _ = feed(sheet)
+    expect ask("ASIDE 2") == "OK sheet=2 tray=aside"
+    expect ask("TRAY accepted\nTRAY aside") == "OK\nOK 1={status} 2={status}"
+  })
+}
+
+test "a repeated command doesn't move the next sheet" with scenarios {
+  with_server(() => {
+    _ = feed("99000/00000/90090")
+    expect ask("STACK 1\nSTACK 1") == "OK sheet=1 tray=accepted\nERR path_empty"
+    _ = feed("99000/00000/90090")
+    expect ask("STACK 1\nASIDE 1\nSTACK 3") == "ERR wrong_sheet\nERR wrong_sheet\nERR wrong_sheet"
+    expect ask("COUNT") == "OK loaded=2 hopper=0 path=1 accepted=1 aside=0"
+  })
+}
+
+test "of callers that act at once, one feeds the sheet and one decides where it goes"
+    with scenarios {
+  with_server(() => {
+    _ = ask("FORM 1:1\nLOAD 990\nLOAD 990")
+    simulate(only: [], () => {
+      feeds = tasks.map_index(3, i => ask_as("caller-{i}", "FEED")).sorted()
+      expect feeds[..2] == ["ERR path_occupied", "ERR path_occupied"]
+      expect feeds[2].starts_with("OK sheet=1 ")
+
+      moves = tasks.map(["STACK", "ASIDE"], command => ask_as(command, "{command} 1"))
+      expect (moves[0][..], moves[1][..], ask("TRAY accepted\nTRAY aside")[..]) is (
+        "OK sheet=1 tray=accepted",
+        "ERR path_empty",
+        "OK 1=clear\nOK",
+      ) | ("ERR path_empty", "OK sheet=1 tray=aside", "OK\nOK 1=clear")
+    })
+  })
+}
+
 test "a malformed request is refused, and the connection carries on" with scenarios {
   with_server(() => {
+    expect ask(each("FORM", "STACK", "STACK one", "ASIDE -1", "TRAY top")) == "ERR bad_arguments"
     expect ask("LOAD\nLOAD 90x0\nCOUNT all\nCOUNT")
-      == "ERR bad_arguments\nERR bad_grid\nERR bad_arguments\nOK loaded=0 hopper=0 path=0"
+      == "ERR bad_arguments\nERR bad_grid\nERR bad_arguments\nOK loaded=0 hopper=0 path=0 accepted=0 aside=0"
   })
 }
 

@@ -1,9 +1,17 @@
 // Parses a line into a request. README.md lists the commands.
 import ./form { Form }
 import ./grid { Grid }
+import ./machine { SheetId, Tray }
 import ./refusal { Refusal }
 
-pub type Request = set_form(Form) | load(Grid) | feed | path | count
+pub type Request =
+  | set_form(Form)
+  | load(Grid)
+  | feed
+  | path
+  | eject(id: SheetId, wanted: Tray)
+  | tray(Tray)
+  | count
 
 pub fn parse(line: [u8]) -> Request {
   text = line.utf8() else fail Refusal.unknown_command
@@ -13,10 +21,16 @@ pub fn parse(line: [u8]) -> Request {
     ["LOAD", sheet] => :load(parse_grid(sheet))
     ["FEED"] => :feed
     ["PATH"] => :path
+    ["STACK", id] => :eject(parse_id(id), :accepted)
+    ["ASIDE", id] => :eject(parse_id(id), :aside)
+    ["TRAY", name] => :tray(Tray.from_name(name) else fail Refusal.bad_arguments)
     ["COUNT"] => :count
-    ["FORM" | "LOAD" | "FEED" | "PATH" | "COUNT", ..] => fail Refusal.bad_arguments
+    ["FORM" | "LOAD" | "FEED" | "PATH" | "STACK" | "ASIDE" | "TRAY" | "COUNT", ..] =>
+      fail Refusal.bad_arguments
     else => fail Refusal.unknown_command
   }
 }
+
+fn parse_id(word: Str) -> SheetId { word.parse_digits(10) else fail Refusal.bad_arguments }
 
 fn parse_grid(word: Str) -> Grid { grid.parse(word) else fail Refusal.bad_grid }

@@ -1,7 +1,7 @@
 // Why a request was refused. The caller gets "ERR" and the case's name, and nothing has changed.
 pub type Refusal =
   | unknown_command
-  | bad_arguments  // The command has too many or too few.
+  | bad_arguments  // The command has too many or too few, or a malformed number or tray.
   | bad_grid
   | bad_form
   | full  // The machine has no room for more sheets.
@@ -9,3 +9,4 @@ pub type Refusal =
   | hopper_empty
   | path_occupied  // The last sheet is still waiting for its command.
   | path_empty
+  | wrong_sheet  // The sheet in the path isn't the one that the command names.

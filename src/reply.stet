@@ -1,9 +1,18 @@
 // The wording of replies. README.md describes it.
 import ./bubbles { Answer, Row }
-import ./machine { Counts, Scan }
+import ./machine { Counts, Scan, SheetId }
 import ./reader { Status }
 
-pub fn counts(all: Counts) -> Text { "OK loaded={all.loaded} hopper={all.hopper} path={all.path}" }
+pub fn counts(all: Counts) -> Text {
+  "OK loaded={all.loaded} hopper={all.hopper} path={all.path}"
+    + " accepted={all.accepted} aside={all.aside}"
+}
+
+pub fn tray(sheets: [(SheetId, Status)]) -> Text {
+  var text = "OK"
+  for (id, status) in sheets { text.add(" {id}={status_word(status)}") }
+  text
+}
 
 pub fn scan(fed: Scan) -> Text {
   details = match fed.reading {

@@ -48,6 +48,11 @@ fn respond(request: Request) -> Text {
     }
     :feed => reply.scan(shared_state.change(Scanner, (scanner, _) => scanner.feed()))
     :path => reply.scan(shared_state.read(Scanner, scanner => scanner.waiting()))
+    :eject(id, wanted) => {
+      tray = shared_state.change(Scanner, (scanner, _) => scanner.eject(id, wanted))
+      "{if tray == wanted { "OK" } else { "DIVERTED" }} sheet={id} tray={tray.name}"
+    }
+    :tray(tray) => reply.tray(shared_state.read(Scanner, scanner => scanner.contents(tray)))
     :count => reply.counts(shared_state.read(Scanner, scanner => scanner.counts()))
   }
 }
