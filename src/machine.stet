@@ -12,8 +12,8 @@ pub shared port Scanner = SharedState<Machine>
 // Sheets are numbered from 1, in the order that they're loaded.
 pub type SheetId = Int
 
-// A sheet that has been fed, and what was read from it.
-pub data Scan { id: SheetId, reading: Reading }
+// A sheet that has been fed, any that it dragged along, and what was read.
+pub data Scan { id: SheetId, dragged: SheetId? = none, reading: Reading }
 
 pub type Tray = accepted | aside
 
@@ -24,6 +24,7 @@ pub type Machine {
   loaded: Int = 0,
   next_to_feed: SheetId = 1,
   hopper: Table<SheetId, Grid> = Table(),
+  stuck_to: Table<SheetId, SheetId> = Table(),  // For each top sheet of a pair, the one below it.
   path: Scan? = none,
   accepted: Table<SheetId, Status> = Table(),
   aside: Table<SheetId, Status> = Table(),
@@ -42,14 +43,18 @@ pub type Machine {
     if @accepted.get(id) is some(status) { status is :clear }
   }
 
-spec fn is_in(path: Scan?, id: SheetId) -> Bool { path is some(scan) and scan.id == id }
+spec fn is_in(path: Scan?, id: SheetId) -> Bool {
+  path is some(scan) and (scan.id == id or scan.dragged == id)
+}
 
 fn count_in(path: Scan?) -> Int {
-  if path is none { 0 } else { 1 }
+  scan = path else return 0
+  if scan.dragged is none { 1 } else { 2 }
 }
 
 fn Machine.visit_tables(edit self, edit visitor: Visitor) {
   @hopper.visit(edit visitor)
+  @stuck_to.visit(edit visitor)
   @accepted.visit(edit visitor)
   @aside.visit(edit visitor)
 }
@@ -67,15 +72,29 @@ pub fn Machine.load(edit self, take grid: Grid) -> SheetId {
   @loaded
 }
 
+// Loads two sheets that will be fed together, and returns their numbers.
+pub fn Machine.load_stuck(edit self, take top: Grid, take bottom: Grid) -> (SheetId, SheetId) {
+  if @loaded + 2 > max_sheets { fail Refusal.full }
+  top_id = @load(top)
+  bottom_id = @load(bottom)
+  @stuck_to.put(top_id, bottom_id)
+  (top_id, bottom_id)
+}
+
 // Reads the sheet at the front of the hopper, which then waits in the path.
 pub fn Machine.feed(edit self) -> Scan {
   if @path is not none { fail Refusal.path_occupied }
   form = @form else fail Refusal.no_form
   id = @next_to_feed
   sheet = @hopper.get(id) else fail Refusal.hopper_empty
-  scan = Scan { id, reading: reader.read_sheet(form.value, sheet) }
+  scan = match @stuck_to.get(id) {
+    none => Scan { id, reading: reader.read_sheet(form.value, sheet) }
+    some(below) => Scan { id, dragged: below, reading: :unreadable(:double_feed) }
+  }
+
   @hopper.remove(id)
-  @next_to_feed += 1
+  if scan.dragged is some(below) { @hopper.remove(below) }
+  @next_to_feed += count_in(scan)
   @path = scan
   scan
 }
@@ -90,11 +109,9 @@ pub fn Machine.eject(edit self, id: SheetId, wanted: Tray) -> Tray {
   status = scan.reading.status()
   tray = if status is :clear { wanted } else { Tray.aside }
   @path = none
-  match tray {
-    :accepted => @accepted.put(id, status)
-    :aside => @aside.put(id, status)
-  }
-
+  edit sheets = if tray is :accepted { @accepted } else { @aside }
+  sheets.put(id, status)
+  if scan.dragged is some(below) { sheets.put(below, status) }
   tray
 }
 

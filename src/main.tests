@@ -100,6 +100,26 @@ test "a sheet that wasn't read with confidence is diverted, even if it's to be s
   })
 }
 
+test "sheets that are stuck together are fed together, and both are diverted" with scenarios {
+  with_server(() => {
+    expect ask("FORM 1:1\nLOAD 990 990\nLOAD 990") == "OK\nOK sheet=1 with=2\nOK sheet=3"
+    expect ask("FEED") == "OK sheet=1 status=double_feed with=2"
+    expect ask("COUNT") == "OK loaded=3 hopper=1 path=2 accepted=0 aside=0"
+    expect ask("STACK 2") == "ERR wrong_sheet"
+    expect ask("STACK 1") == "DIVERTED sheet=1 tray=aside"
+    expect ask("TRAY aside") == "OK 1=double_feed 2=double_feed"
+    expect ask("FEED").starts_with("OK sheet=3 status=clear ")
+    expect ask("COUNT") == "OK loaded=3 hopper=0 path=1 accepted=0 aside=2"
+  })
+}
+
+test "a pair is loaded whole or not at all" with scenarios {
+  with_server(() => {
+    expect ask("LOAD 990 9x0\nLOAD 990 990 990") == "ERR bad_grid\nERR bad_arguments"
+    expect ask("LOAD 990") == "OK sheet=1"
+  })
+}
+
 test "a repeated command doesn't move the next sheet" with scenarios {
   with_server(() => {
     _ = feed("99000/00000/90090")

@@ -7,6 +7,7 @@ import ./refusal { Refusal }
 pub type Request =
   | set_form(Form)
   | load(Grid)
+  | load_stuck(top: Grid, bottom: Grid)
   | feed
   | path
   | eject(id: SheetId, wanted: Tray)
@@ -19,6 +20,7 @@ pub fn parse(line: [u8]) -> Request {
   match words {
     ["FORM", _, ..] => :set_form(form.parse(words[1..]) else fail Refusal.bad_form)
     ["LOAD", sheet] => :load(parse_grid(sheet))
+    ["LOAD", top, bottom] => :load_stuck(parse_grid(top), parse_grid(bottom))
     ["FEED"] => :feed
     ["PATH"] => :path
     ["STACK", id] => :eject(parse_id(id), :accepted)

@@ -22,12 +22,14 @@ pub fn scan(fed: Scan) -> Text {
     :unreadable(_) => ""
   }
 
-  "OK sheet={fed.id} status={status_word(fed.reading.status())}{details}"
+  dragged = if fed.dragged is some(below) { " with={below}" } else { "" }
+  "OK sheet={fed.id} status={status_word(fed.reading.status())}{dragged}{details}"
 }
 
 table status_word(status: Status) -> Str {
   :clear                           => "clear"
   :ambiguous                       => "ambiguous"
+  :unreadable(:double_feed)        => "double_feed"
   :unreadable(:both_edges)         => "both_edges"
   :unreadable(:smudged_timing)     => "smudged_timing"
   :unreadable(:timing_count(_, _)) => "timing_count"

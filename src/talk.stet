@@ -42,9 +42,14 @@ fn respond(request: Request) -> Text {
       "OK"
     }
     :load(grid) => {
-      if not config.has_memory_for_growth() { fail Refusal.full }
+      check_memory()
       id = shared_state.change(Scanner, (scanner, _) => scanner.load(grid))
       "OK sheet={id}"
+    }
+    :load_stuck(top, bottom) => {
+      check_memory()
+      (id, below) = shared_state.change(Scanner, (scanner, _) => scanner.load_stuck(top, bottom))
+      "OK sheet={id} with={below}"
     }
     :feed => reply.scan(shared_state.change(Scanner, (scanner, _) => scanner.feed()))
     :path => reply.scan(shared_state.read(Scanner, scanner => scanner.waiting()))
@@ -55,6 +60,10 @@ fn respond(request: Request) -> Text {
     :tray(tray) => reply.tray(shared_state.read(Scanner, scanner => scanner.contents(tray)))
     :count => reply.counts(shared_state.read(Scanner, scanner => scanner.counts()))
   }
+}
+
+fn check_memory() {
+  if not config.has_memory_for_growth() { fail Refusal.full }
 }
 
 // The listener calls this whenever a connection ends, unless handle_connection returned normally.
