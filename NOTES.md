@@ -18,5 +18,5 @@
    with confidence never reaches the accepted stack.
 4. No sheet is lost or counted twice. Those in the hopper, the path and the trays total those loaded.
 5. A sheet gives the same answers whichever way up it's fed.
-6. A sheet waits in the path until a command names it, so nobody stacks a sheet by a command that
+6. A sheet only goes to a tray when a command names it, so nobody stacks a sheet by a command that
    was meant for another.

@@ -5,7 +5,7 @@ import ./grid { Grid }
 import ./reader { Reading, Status }
 import ./refusal { Refusal }
 
-const max_sheets = 20_000
+const max_sheets = 20_000  // Between one reset and the next.
 
 pub shared port Scanner = SharedState<Machine>
 
@@ -21,8 +21,9 @@ pub data Counts { loaded: Int, hopper: Int, path: Int, accepted: Int, aside: Int
 
 pub type Machine {
   form: Frozen<Form>? = none,
-  loaded: Int = 0,
+  first_id: SheetId = 1,  // The first number since the last reset.
   next_to_feed: SheetId = 1,
+  next_to_load: SheetId = 1,
   hopper: Table<SheetId, Grid> = Table(),
   stuck_to: Table<SheetId, SheetId> = Table(),  // For each top sheet of a pair, the one below it.
   path: Scan? = none,
@@ -30,12 +31,13 @@ pub type Machine {
   aside: Table<SheetId, Status> = Table(),
 }
   // No sheet is lost or counted twice.
-  claim @hopper.size() + count_in(@path) + @accepted.size() + @aside.size() == @loaded
-  claim 1 <= @next_to_feed <= @loaded + 1
-  claim every id: SheetId { @hopper.has(id) == (@next_to_feed <= id <= @loaded) }
+  claim @hopper.size() + count_in(@path) + @accepted.size() + @aside.size()
+    == @next_to_load - @first_id
+  claim 1 <= @first_id <= @next_to_feed <= @next_to_load
+  claim every id: SheetId { @hopper.has(id) == (@next_to_feed <= id < @next_to_load) }
   claim every id: SheetId {
     Int(is_in(@path, id)) + Int(@accepted.has(id)) + Int(@aside.has(id))
-      == Int(1 <= id < @next_to_feed)
+      == Int(@first_id <= id < @next_to_feed)
   }
 
   // The accepted stack has only sheets that were read with confidence.
@@ -61,20 +63,30 @@ fn Machine.visit_tables(edit self, edit visitor: Visitor) {
 
 pub fn new() -> SharedState<Machine> { shared_state.new(Machine {}, Machine.visit_tables) }
 
+// Takes away the form and every sheet. The numbers carry on, so that a late command for an old
+// sheet can't move a new one.
+pub fn Machine.reset(edit self) {
+  id = @next_to_load
+  self = Machine { first_id: id, next_to_feed: id, next_to_load: id }
+}
+
+fn Machine.loaded(self) -> Int { @next_to_load - @first_id }
+
 // The form applies to sheets that are fed from now on. A sheet in the path keeps its reading.
 pub fn Machine.set_form(edit self, take form: Form) { @form = Frozen.of(form) }
 
 // Puts a sheet at the back of the hopper.
 pub fn Machine.load(edit self, take grid: Grid) -> SheetId {
-  if @loaded >= max_sheets { fail Refusal.full }
-  @loaded += 1
-  @hopper.put(@loaded, grid)
-  @loaded
+  if @loaded() >= max_sheets { fail Refusal.full }
+  id = @next_to_load
+  @hopper.put(id, grid)
+  @next_to_load += 1
+  id
 }
 
 // Loads two sheets that will be fed together, and returns their numbers.
 pub fn Machine.load_stuck(edit self, take top: Grid, take bottom: Grid) -> (SheetId, SheetId) {
-  if @loaded + 2 > max_sheets { fail Refusal.full }
+  if @loaded() + 2 > max_sheets { fail Refusal.full }
   top_id = @load(top)
   bottom_id = @load(bottom)
   @stuck_to.put(top_id, bottom_id)
@@ -123,7 +135,7 @@ pub fn Machine.contents(self, tray: Tray) -> List<(SheetId, Status)> {
 
 pub fn Machine.counts(self) -> Counts {
   Counts {
-    loaded: @loaded,
+    loaded: @loaded(),
     hopper: @hopper.size(),
     path: count_in(@path),
     accepted: @accepted.size(),

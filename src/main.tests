@@ -149,6 +149,20 @@ test "of callers that act at once, one feeds the sheet and one decides where it 
   })
 }
 
+test "a reset empties the machine, and doesn't reuse a sheet's number" with scenarios {
+  with_server(() => {
+    _ = ask("FORM 1:1\nLOAD 990\nLOAD 990 990\nLOAD 990\nLOAD 990")
+    _ = ask("FEED\nSTACK 1\nFEED\nASIDE 2\nFEED")
+    expect ask("COUNT") == "OK loaded=5 hopper=1 path=1 accepted=1 aside=2"
+    expect ask("RESET\nCOUNT") == "OK\nOK loaded=0 hopper=0 path=0 accepted=0 aside=0"
+    expect ask("FEED\nTRAY accepted\nTRAY aside") == "ERR no_form\nOK\nOK"
+    expect feed("99000/00000/90090").starts_with("OK sheet=6 status=clear ")
+    expect ask("STACK 4\nSTACK 6") == "ERR wrong_sheet\nOK sheet=6 tray=accepted"
+    expect ask("TRAY accepted\nCOUNT")
+      == "OK 6=clear\nOK loaded=1 hopper=0 path=0 accepted=1 aside=0"
+  })
+}
+
 test "a malformed request is refused, and the connection carries on" with scenarios {
   with_server(() => {
     expect ask(each("FORM", "STACK", "STACK one", "ASIDE -1", "TRAY top")) == "ERR bad_arguments"

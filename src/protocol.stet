@@ -13,6 +13,7 @@ pub type Request =
   | eject(id: SheetId, wanted: Tray)
   | tray(Tray)
   | count
+  | reset
 
 pub fn parse(line: [u8]) -> Request {
   text = line.utf8() else fail Refusal.unknown_command
@@ -27,7 +28,8 @@ pub fn parse(line: [u8]) -> Request {
     ["ASIDE", id] => :eject(parse_id(id), :aside)
     ["TRAY", name] => :tray(Tray.from_name(name) else fail Refusal.bad_arguments)
     ["COUNT"] => :count
-    ["FORM" | "LOAD" | "FEED" | "PATH" | "STACK" | "ASIDE" | "TRAY" | "COUNT", ..] =>
+    ["RESET"] => :reset
+    ["FORM" | "LOAD" | "FEED" | "PATH" | "STACK" | "ASIDE" | "TRAY" | "COUNT" | "RESET", ..] =>
       fail Refusal.bad_arguments
     else => fail Refusal.unknown_command
   }

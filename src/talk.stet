@@ -59,6 +59,10 @@ fn respond(request: Request) -> Text {
     }
     :tray(tray) => reply.tray(shared_state.read(Scanner, scanner => scanner.contents(tray)))
     :count => reply.counts(shared_state.read(Scanner, scanner => scanner.counts()))
+    :reset => {
+      shared_state.change(Scanner, (scanner, _) => scanner.reset())
+      "OK"
+    }
   }
 }
 
