@@ -1,0 +1,186 @@
+// Generated tests of whole requests and replies. What they expect is worked out from README.md's
+// words, without calling the scanner's code.
+with Scanner = machine.new()
+
+fn ask(line: Str) -> Text {
+  respond(protocol.parse(line)) catch reason { "ERR {reason.name}" }
+}
+
+// ## Printed sheets
+
+type Letter = a | b | c
+type Faint = Int where 0 <= it <= 3
+type Dark = Int where 6 <= it <= 9
+type Visible = Int where 4 <= it <= 9
+type Few = Int where 0 <= it <= 2
+
+// What a candidate did in one row, over whatever they had erased.
+type Filling = nothing | one(Letter, Dark) | light(Letter) | first_and_last(Dark, Visible)
+
+data Question { erased: [Faint; 3], filling: Filling }
+
+data Paper {
+  top_margin: Few,
+  bottom_margin: Few,
+  right_margin: Few,
+  extra_thickness: Few,
+  extra_gap: Few,
+  timing_ink: Dark,
+  is_upside_down: Bool,
+}
+
+fn Question.darkness(self) -> [Int; 3] {
+  var cells: [Int; 3] = [@erased[0], @erased[1], @erased[2]]
+  match @filling {
+    :nothing => {}
+    :one(letter, dark) => cells[Int(letter)] = dark
+    :light(letter) => cells[Int(letter)] = 5
+    :first_and_last(first, last) => {
+      cells[0] = first
+      cells[2] = last
+    }
+  }
+
+  cells
+}
+
+fn Question.answer(self) -> Text {
+  match @filling {
+    :nothing => "-"
+    :one(letter, _) => letter.name.upper_ascii()
+    :light(_) | :first_and_last(_, _) => "?"
+  }
+}
+
+// The bubbles are in columns 2, 4 to 5, and 6.
+fn print_sheet(paper: Paper, questions: [Question]) -> Text {
+  margin = "0".repeat(1 + paper.right_margin)
+  empty = "0000000{margin}"
+  var lines = List.filled(paper.top_margin, empty)
+  for at, question in questions {
+    [a, b, c] = question.darkness()
+    if at > 0 { lines.grow_by(1 + paper.extra_gap, empty) }
+    lines.grow_by(1 + paper.extra_thickness, "{paper.timing_ink}0{a}0{b}{b}{c}{margin}")
+  }
+
+  lines.grow_by(paper.bottom_margin, empty)
+  text = lines.join("/")
+  if paper.is_upside_down { text.bytes.reversed().utf8_lossy() } else { text }
+}
+
+test "any printed sheet reads back as it was filled in" (
+  paper: Paper,
+  first: Question,
+  rest: List<Question>,
+) {
+  var questions: List<Question> = [first]
+  questions.extend(rest.first_items(40))  // No more are sure to fit on a sheet.
+  answers = questions.map(question => question.answer())
+  var erasures = List<Text>()
+  for row, question in questions {
+    for at, darkness in question.darkness() {
+      if darkness is 2 | 3 { erasures.push("{row + 1}{"ABC"[at..at + 1]}") }
+    }
+  }
+
+  expect ask("FORM {questions.size}:2,4-5,6") == "OK"
+  expect ask("LOAD {print_sheet(paper, questions)}") == "OK sheet=1"
+  expect ask("FEED").words().list() == [
+    "OK",
+    "sheet=1",
+    "status={if answers.has("?") { "ambiguous" } else { "clear" }}",
+    "orientation={if paper.is_upside_down { "upside_down" } else { "upright" }}",
+    "answers={answers.join(",")}",
+    "erasures={if erasures.is_empty() { "none" } else { erasures.join(",") }}",
+  ]
+}
+
+// ## The paper path
+
+// What's loaded, against the form "3:1,2".
+table Batch     | grids: Str                           | sheets: Size {
+  clear         | "9900/0000/9090/0000/9000"           | 1
+  ambiguous     | "9990/0000/9090/0000/9000"           | 1
+  timing_count  | "9900/0000/9090/0000/0000"           | 1
+  uneven_timing | "9900/0000/9090/0000/0000/0000/9000" | 1
+  double_feed   | "9900/0000/9090/0000/9000 9900/0000/9090/0000/9000" | 2
+}
+
+type Step = load(Batch) | feed | stack | aside | stack_another | reset
+
+data Loaded { id: Int, batch: Batch }
+
+type Model {
+  next_id: Int = 1,
+  loaded: Int = 0,
+  hopper: List<Loaded> = [],
+  path: Loaded? = none,
+  accepted: List<Text> = [],
+  aside: List<Text> = [],
+}
+
+fn Model.take_step(edit self, step: Step) {
+  match step {
+    :load(batch) => {
+      expect ask("LOAD {batch.grids}").words().get(1) == "sheet={@next_id}"
+      @hopper.push(Loaded { id: @next_id, batch })
+      @next_id += batch.sheets
+      @loaded += batch.sheets
+    }
+    :feed if @path is not none => expect ask("FEED") == "ERR path_occupied"
+    :feed if @hopper.is_empty() => expect ask("FEED") == "ERR hopper_empty"
+    :feed => {
+      front = @hopper.remove(0)
+      expect ask("FEED").starts_with("OK sheet={front.id} status={front.batch.name}")
+      @path = front
+    }
+    :stack => @eject("STACK")
+    :aside => @eject("ASIDE")
+    :stack_another => expect ask("STACK {(@path?.id else 0) + 1}").starts_with("ERR ")
+    :reset => {
+      expect ask("RESET") == "OK" and ask("FORM 3:1,2") == "OK"
+      self = Model { next_id: @next_id }
+    }
+  }
+}
+
+fn Model.eject(edit self, command: Str) {
+  Loaded { id, batch } = @path.take() else {
+    expect ask("{command} 1") == "ERR path_empty"
+    return
+  }
+
+  entries = List.filled_by(batch.sheets, at => "{id + at}={batch.name}")
+  response = ask("{command} {id}")
+  if command == "STACK" and batch is :clear {
+    expect response == "OK sheet={id} tray=accepted"
+    @accepted.append(entries)
+  } else {
+    expect response == "{if command == "STACK" { "DIVERTED" } else { "OK" }} sheet={id} tray=aside"
+    @aside.append(entries)
+  }
+}
+
+test "the machine agrees with plain lists of sheets" (steps: List<Step>) {
+  var model = Model {}
+  expect ask("FORM 3:1,2") == "OK"
+  for step in steps {
+    model.take_step(step)
+    expect ask("TRAY accepted") == "OK {model.accepted.join(" ")}".trim()
+    expect ask("TRAY aside") == "OK {model.aside.join(" ")}".trim()
+    expect ask("COUNT").words().list() == [
+      "OK",
+      "loaded={model.loaded}",
+      "hopper={model.hopper.sum(each => each.batch.sheets)}",
+      "path={model.path?.batch.sheets else 0}",
+      "accepted={model.accepted.size}",
+      "aside={model.aside.size}",
+    ]
+  }
+}
+
+test "any request gets a reply of one line" (command: Text, blocks: List<Text>, bytes: List<u8>) {
+  word = each("FORM", "LOAD", "STACK", "TRAY", command)
+  expect not ask("{word} {blocks.join(" ")}").has('\n')
+  _ = protocol.parse(bytes) catch _ { return }
+}
