@@ -26,7 +26,7 @@ pub type Machine {
   next_to_load: SheetId = 1,
   hopper: Table<SheetId, Grid> = Table(),
   stuck_to: Table<SheetId, SheetId> = Table(),  // For each top sheet of a pair, the one below it.
-  path: Scan? = none,
+  path: Frozen<Scan>? = none,  // Frozen, like the form, so that each change doesn't copy it.
   accepted: Table<SheetId, Status> = Table(),
   aside: Table<SheetId, Status> = Table(),
 }
@@ -45,11 +45,11 @@ pub type Machine {
     if @accepted.get(id) is some(status) { status is :clear }
   }
 
-spec fn is_in(path: Scan?, id: SheetId) -> Bool {
+spec fn is_in(path: Frozen<Scan>?, id: SheetId) -> Bool {
   path is some(scan) and (scan.id == id or scan.dragged == id)
 }
 
-fn count_in(path: Scan?) -> Int {
+fn count_in(path: Frozen<Scan>?) -> Int {
   scan = path else return 0
   if scan.dragged is none { 1 } else { 2 }
 }
@@ -106,12 +106,12 @@ pub fn Machine.feed(edit self) -> Scan {
 
   @hopper.remove(id)
   if scan.dragged is some(below) { @hopper.remove(below) }
-  @next_to_feed += count_in(scan)
-  @path = scan
+  @path = Frozen.of(scan)
+  @next_to_feed += count_in(@path)
   scan
 }
 
-pub fn Machine.waiting(self) -> Scan { @path else fail Refusal.path_empty }
+pub fn Machine.waiting(self) -> Scan { (@path else fail Refusal.path_empty).value }
 
 // Moves the waiting sheet to a tray, and returns that tray. It's the one that was asked for, unless
 // the sheet has to be diverted.

@@ -16,7 +16,7 @@ pub const options: listener.Options = listener.Options {
   request_read_timeout: 30s,
   shutdown_timeout: 4s,
   files_per_connection: 0,
-  memory_per_connection: 4 * max_line_size,
+  memory_per_connection: 1 << 20,  // Enough to send the listing of a full tray.
   limits: tasks.Limits { cpu: :per_slice(10s), memory: 16 << 20 },
 }
 
