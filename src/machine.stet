@@ -45,6 +45,33 @@ pub type Machine {
     if @accepted.get(id) is some(status) { status is :clear }
   }
 
+  // Neither sheet of a stuck pair is ever accepted.
+  claim every id: SheetId {
+    if @stuck_to.get(id) is some(below) { not @accepted.has(id) and not @accepted.has(below) }
+  }
+
+  // A pair is two neighbors, which are never parted, and are never read.
+  claim every id: SheetId {
+    if @stuck_to.get(id) is some(below) {
+      below == id + 1
+        and below < @next_to_load
+        and below != @next_to_feed
+        and not @stuck_to.has(below)
+    }
+  }
+  claim if @path is some(scan) {
+    scan.dragged == @stuck_to.get(scan.id)
+      and (scan.dragged is none or scan.reading is :unreadable(:double_feed))
+      and every id: SheetId { @stuck_to.get(id) != scan.id }
+  }
+
+  // Only a command to eject a sheet puts it in a tray, and only a reset takes it out.
+  claim every method except [eject, reset] {
+    every id: SheetId {
+      @accepted.has(id) == (old @accepted).has(id) and @aside.has(id) == (old @aside).has(id)
+    }
+  }
+
 spec fn is_in(path: Frozen<Scan>?, id: SheetId) -> Bool {
   path is some(scan) and (scan.id == id or scan.dragged == id)
 }
@@ -77,6 +104,12 @@ pub fn Machine.set_form(edit self, take form: Form) { @form = Frozen.of(form) }
 
 // Puts a sheet at the back of the hopper.
 pub fn Machine.load(edit self, take grid: Grid) -> SheetId {
+  claim succeeds == (old @loaded() < 20_000)
+  claim @loaded() == old @loaded() + Int(succeeds)
+  claim if succeeds {
+    result == old @next_to_load and @hopper.get(result) == old grid
+  }
+
   if @loaded() >= max_sheets { fail Refusal.full }
   id = @next_to_load
   @hopper.put(id, grid)
@@ -86,6 +119,9 @@ pub fn Machine.load(edit self, take grid: Grid) -> SheetId {
 
 // Loads two sheets that will be fed together, and returns their numbers.
 pub fn Machine.load_stuck(edit self, take top: Grid, take bottom: Grid) -> (SheetId, SheetId) {
+  claim @loaded() == old @loaded() + (if succeeds { 2 } else { 0 })
+  claim if succeeds { @stuck_to.get(result.0) == result.1 }
+
   if @loaded() + 2 > max_sheets { fail Refusal.full }
   top_id = @load(top)
   bottom_id = @load(bottom)
@@ -95,6 +131,19 @@ pub fn Machine.load_stuck(edit self, take top: Grid, take bottom: Grid) -> (Shee
 
 // Reads the sheet at the front of the hopper, which then waits in the path.
 pub fn Machine.feed(edit self) -> Scan {
+  claim succeeds
+    == (old @path is none and old @form is not none and old @next_to_feed < old @next_to_load)
+  claim @loaded() == old @loaded()
+  claim if succeeds {
+    result.id == old @next_to_feed and @path is some(scan) and scan.value == result
+  }
+
+  claim if succeeds and result.dragged is none {
+    old @form is some(form)
+      and (old @hopper).get(result.id) is some(sheet)
+      and result.reading == reader.read_sheet(form.value, sheet)
+  }
+
   if @path is not none { fail Refusal.path_occupied }
   form = @form else fail Refusal.no_form
   id = @next_to_feed
@@ -116,6 +165,26 @@ pub fn Machine.waiting(self) -> Scan { (@path else fail Refusal.path_empty).valu
 // Moves the waiting sheet to a tray, and returns that tray. It's the one that was asked for, unless
 // the sheet has to be diverted.
 pub fn Machine.eject(edit self, id: SheetId, wanted: Tray) -> Tray {
+  claim succeeds == (old @path is some(scan) and scan.id == id)
+  claim @loaded() == old @loaded()
+
+  // A sheet is accepted exactly when that's asked for and every row has been read without doubt.
+  claim if succeeds and old @path is some(scan) {
+    (result is :accepted)
+      == (wanted is :accepted
+        and scan.reading is :rows(_, rows)
+        and every row in rows { row.answer is not :ambiguous })
+  }
+
+  // What was in the path goes to the tray that's reported, and nothing else moves.
+  claim every other: SheetId {
+    @accepted.has(other)
+        == ((old @accepted).has(other)
+          or (succeeds and result is :accepted and is_in(old @path, other)))
+      and @aside.has(other)
+        == ((old @aside).has(other) or (succeeds and result is :aside and is_in(old @path, other)))
+  }
+
   scan = @waiting()
   if scan.id != id { fail Refusal.wrong_sheet }
   status = scan.reading.status()
@@ -134,6 +203,8 @@ pub fn Machine.contents(self, tray: Tray) -> List<(SheetId, Status)> {
 }
 
 pub fn Machine.counts(self) -> Counts {
+  claim result.hopper + result.path + result.accepted + result.aside == result.loaded
+
   Counts {
     loaded: @loaded(),
     hopper: @hopper.size(),
