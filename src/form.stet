@@ -7,6 +7,7 @@ const max_bubbles = 26                // They're named A to Z.
 
 // A row has one timing mark, and a run of columns for each of its bubbles.
 pub type Form { pub readonly rows: List<List<Span>> }
+  claim @rows.size > 0
 
 // Reads blocks of rows that are alike. "20:2,4,6" is 20 rows with bubbles in columns 2, 4 and 6,
 // and "1:2-3,5-6" is one row of two bubbles that are each two columns wide.

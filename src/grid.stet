@@ -25,6 +25,13 @@ pub fn Grid.right_edge(self) -> List<Darkness> { @lines.map(line => line[@width 
 
 // The same sheet, given half a turn.
 pub fn Grid.turned(self) -> Grid {
+  claim result.width == @width and result.lines.size == @lines.size
+  claim every y in 0..@lines.size {
+    every x in 0..@width {
+      result.lines[y][x] == @lines[@lines.size - 1 - y][@width - 1 - x]
+    }
+  }
+
   Grid { width: @width, lines: @lines.reversed().map(line => line.reversed()) }
 }
 

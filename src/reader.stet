@@ -19,7 +19,20 @@ pub fn Reading.status(self) -> Status {
   }
 }
 
+spec fn has_track(sheet: Grid, marks: Int) -> Bool {
+  timing.count_marks(sheet.left_edge()) == marks
+    and every line in sheet.lines { line[sheet.width - 1] <= 3 }
+}
+
 pub fn read_sheet(form: Form, sheet: Grid) -> Reading {
+  // Rows are read only if one edge has the form's count of timing marks, and the other has no ink.
+  claim if result is :rows(orientation, rows) {
+    rows.size == form.rows.size and match orientation {
+      :upright => has_track(sheet, form.rows.size)
+      :upside_down => has_track(sheet.turned(), form.rows.size)
+    }
+  }
+
   orientation = orientation_of(sheet) else return :unreadable(:both_edges)
   upright = if orientation is :upright { sheet } else { sheet.turned() }
   rows = read_upright(form, upright) catch fault { return :unreadable(fault) }
@@ -36,9 +49,34 @@ fn orientation_of(sheet: Grid) -> Orientation? {
 fn has_ink(edge: [Darkness]) -> Bool { edge.any(cell => cell > max_faint) }
 
 fn read_upright(form: Form, sheet: Grid) -> List<Row> {
+  claim if succeeds {
+    result.size == form.rows.size and timing.count_marks(sheet.left_edge()) == result.size
+  }
+
   marks = timing.find_rows(sheet.left_edge(), form.rows.size)
   if not form.fits(sheet.width) { fail Fault.too_narrow }
   List.filled_by(marks.size, at => {
     bubbles.read_row(form.rows[at].map(columns => sheet.patch(marks[at], columns)))
   })
 }
+
+// A sheet gives the same rows, or the same fault, whichever way up it's fed.
+pub proof fn either_way_up(form: Form, sheet: Grid) {
+  claim match read_sheet(form, sheet) {
+    :rows(_, rows) => read_sheet(form, sheet.turned()) is :rows(_, turned) and turned == rows
+    :unreadable(fault) => read_sheet(form, sheet.turned()) == :unreadable(fault)
+  }
+
+  edges_swap(sheet)
+  two_turns_cancel(sheet)
+}
+
+proof fn edges_swap(sheet: Grid) {
+  claim has_ink(sheet.turned().left_edge()) == has_ink(sheet.right_edge())
+  claim has_ink(sheet.turned().right_edge()) == has_ink(sheet.left_edge())
+
+  prove sheet.turned().left_edge() == sheet.right_edge().reversed()
+  prove sheet.turned().right_edge() == sheet.left_edge().reversed()
+}
+
+proof fn two_turns_cancel(sheet: Grid) { claim sheet.turned().turned() == sheet }

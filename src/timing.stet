@@ -7,9 +7,25 @@ pub spec fn count_marks(track: [Darkness]) -> Int {
   range_list(0, track.size).count(y => track[y] >= 6 and (y == 0 or track[y - 1] < 6))
 }
 
+// For claims: these lines are all dark, and the ones just above and below them aren't.
+pub spec fn is_mark(track: [Darkness], lines: Span) -> Bool {
+  lines.end <= track.size
+    and (every y in lines.start..lines.end { track[y] >= 6 })
+    and (lines.start == 0 or track[lines.start - 1] < 6)
+    and (lines.end == track.size or track[lines.end] < 6)
+}
+
+// For claims: these are all of the track's timing marks, from top to bottom.
+pub spec fn are_the_marks(track: [Darkness], marks: [Span]) -> Bool {
+  marks.size == count_marks(track)
+    and (every mark in marks { is_mark(track, mark) })
+    and every at in 1..marks.size { marks[at - 1].end < marks[at].start }
+}
+
 // Returns the lines that each row covers, from top to bottom.
 pub fn find_rows(track: [Darkness], expected: Size) -> List<Span> {
-  claim if succeeds { result.size == expected and count_marks(track) == expected }
+  claim if succeeds { result.size == expected and are_the_marks(track, result) }
+  claim if track.all(cell => cell <= 3) and expected > 0 { fails Fault.timing_count(expected, 0) }
 
   if track.any(cell => max_faint < cell < min_dark) { fail Fault.smudged_timing }
   marks = dark_runs(track)
@@ -19,10 +35,16 @@ pub fn find_rows(track: [Darkness], expected: Size) -> List<Span> {
 }
 
 fn dark_runs(track: [Darkness]) -> List<Span> {
-  claim result.size == count_marks(track)
+  claim are_the_marks(track, result)
 
   var runs = List<Span>()
   for y, cell in track {
+    invariant runs.size
+      == range_list(0, y).count(at => track[at] >= 6 and (at == 0 or track[at - 1] < 6))
+    invariant every run in runs { is_mark(track[..y], run) }
+    invariant every at in 1..runs.size { runs[at - 1].end < runs[at].start }
+    invariant if y > 0 and track[y - 1] >= 6 { runs.size > 0 and runs[runs.size - 1].end == y }
+
     if cell < min_dark { continue }
     if y > 0 and track[y - 1] >= min_dark {
       last = runs.size - 1
