@@ -38,6 +38,12 @@ pub fn Grid.turned(self) -> Grid {
 // The cells where some lines cross some columns.
 pub fn Grid.patch(self, lines: Span, columns: Span) -> List<Darkness> {
   require lines.end <= @lines.size and columns.end <= @width
+  claim result.size == (lines.end - lines.start) * (columns.end - columns.start)
+  claim every cell: Darkness {
+    result.has(cell) == any y in lines.start..lines.end {
+      any x in columns.start..columns.end { @lines[y][x] == cell }
+    }
+  }
 
   @lines[lines.start..lines.end].flat_map(line => copy line[columns.start..columns.end])
 }

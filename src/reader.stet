@@ -28,8 +28,9 @@ pub fn read_sheet(form: Form, sheet: Grid) -> Reading {
   // Rows are read only if one edge has the form's count of timing marks, and the other has no ink.
   claim if result is :rows(orientation, rows) {
     rows.size == form.rows.size and match orientation {
-      :upright => has_track(sheet, form.rows.size)
-      :upside_down => has_track(sheet.turned(), form.rows.size)
+      :upright => has_track(sheet, form.rows.size) and rows == read_upright(form, sheet)
+      :upside_down =>
+        has_track(sheet.turned(), form.rows.size) and rows == read_upright(form, sheet.turned())
     }
   }
 
@@ -51,6 +52,18 @@ fn has_ink(edge: [Darkness]) -> Bool { edge.any(cell => cell > max_faint) }
 fn read_upright(form: Form, sheet: Grid) -> List<Row> {
   claim if succeeds {
     result.size == form.rows.size and timing.count_marks(sheet.left_edge()) == result.size
+  }
+
+  // Each row's answer comes from the cells where its timing mark's lines cross its bubbles'
+  // columns.
+  claim if succeeds {
+    marks = timing.find_rows(sheet.left_edge(), form.rows.size)
+    every at, row in result {
+      bubbles.is_right_answer(
+        row.answer,
+        form.rows[at].map(columns => sheet.patch(marks[at], columns)),
+      )
+    }
   }
 
   marks = timing.find_rows(sheet.left_edge(), form.rows.size)
