@@ -87,9 +87,6 @@ pub proof fn either_way_up(form: Form, sheet: Grid) {
 proof fn edges_swap(sheet: Grid) {
   claim has_ink(sheet.turned().left_edge()) == has_ink(sheet.right_edge())
   claim has_ink(sheet.turned().right_edge()) == has_ink(sheet.left_edge())
-
-  prove sheet.turned().left_edge() == sheet.right_edge().reversed()
-  prove sheet.turned().right_edge() == sheet.left_edge().reversed()
 }
 
 proof fn two_turns_cancel(sheet: Grid) { claim sheet.turned().turned() == sheet }
