@@ -20,3 +20,16 @@
 5. A sheet gives the same answers whichever way up it's fed.
 6. A sheet only goes to a tray when a command names it, so nobody stacks a sheet by a command that
    was meant for another.
+
+## Other rules
+- Ink outside the bubbles and the two edge columns is ignored, even just above or below a row.
+- A sheet with several faults gets the first in README.md's table of statuses.
+- A sheet with clean edges has 0 timing marks.
+- A lost timing mark and a stray one are caught only by uneven spacing. If the marks are still evenly
+  spaced, as when the first is lost and a stray one follows the last, they can't be told from a sheet
+  that was printed lower down. Nor can they on a form of one or two rows.
+- A sheet stays in the path when its caller disconnects, and keeps its reading if the form changes.
+  Any caller may move it.
+- Sheet numbers start at 1 when the server starts, and a reset doesn't reuse them.
+- Commands are in upper case. A line may end in LF or CR LF, and a blank one is an unknown command.
+- A connection is closed after 5 minutes of silence, or if a request takes over 30 seconds to arrive.

@@ -1,2 +1,114 @@
 # Answer sheet scanner
-A simulated mark-reading scanner, for testing an exam board's intake software over TCP.
+A simulated mark-reading scanner, for testing an exam board's intake software over TCP. Callers say
+where the bubbles lie, and load the hopper with made-up sheets. The machine feeds one at a time,
+lines up its rows from the timing marks, returns the reading, and waits to be told to stack the
+sheet or set it aside. Any sheet that it can't read with confidence is diverted.
+
+    stet build
+    tmp/main --listen 127.0.0.1:7000
+
+All callers share one machine, which is kept in memory. There's no sign-in, so listen only where you
+trust everyone who can connect.
+
+## An example
+Connect with any TCP client, such as `nc 127.0.0.1 7000`. The lines marked `>` are what you type.
+
+    > FORM 2:1,2,3
+    OK
+    > LOAD 99200/00000/90090
+    OK sheet=1
+    > LOAD 09009/00000/00799
+    OK sheet=2
+    > FEED
+    OK sheet=1 status=clear orientation=upright answers=A,C erasures=1B
+    > STACK 1
+    OK sheet=1 tray=accepted
+    > FEED
+    OK sheet=2 status=ambiguous orientation=upside_down answers=?,C erasures=none
+    > STACK 2
+    DIVERTED sheet=2 tray=aside
+    > COUNT
+    OK loaded=2 hopper=0 path=0 accepted=1 aside=1
+
+## Sheets and forms
+A **sheet** is a grid of digits, from 0 for clean paper to 9 for black, with `/` between its lines.
+It's 3 to 64 cells wide and 1 to 256 high. Columns count from 0. This is sheet 1 above:
+
+    9 9 2 0 0   a timing mark; A is marked, and B was erased
+    0 0 0 0 0
+    9 0 0 9 0   a timing mark; C is marked
+
+Column 0 is the **timing track**. Each run of cells of 6 or more in it is a timing mark, and the
+lines that the mark covers are one row. The last column is left clean. If the marks are there and
+column 0 is clean, the sheet is upside down, and is given half a turn before it's read.
+
+A **form** is a list of blocks, each written `ROWS:BUBBLES`. `FORM 20:2,4,6,8 5:2-3,5-6` has 20 rows
+with bubbles A to D in columns 2, 4, 6 and 8, and then 5 rows with two bubbles that are two columns
+wide. So it expects 25 timing marks. A form has up to 128 rows of up to 26 bubbles, which go from
+left to right in columns 1 to 62, and don't overlap.
+
+| A bubble whose | Is |
+|-|-|
+| darkest cell is 0 or 1 | clean |
+| darkest cell is 2 or 3 | an erasure |
+| cells average 6 or more | a mark |
+| cells are anything else | doubtful |
+
+A row with one mark and no doubtful bubble has that mark's letter as its answer. One with neither is
+blank, `-`. Any other row is ambiguous, `?`. Erasures are listed by row and letter, as in `1B,7A`.
+
+## Commands
+A request is one line, and so is its reply.
+
+| Request | Reply | What it does |
+|-|-|-|
+| `FORM block…` | `OK` | Sets the form for the sheets that are fed from now on |
+| `LOAD grid` | `OK sheet=N` | Puts a sheet at the back of the hopper |
+| `LOAD grid grid` | `OK sheet=N with=M` | Loads two sheets stuck together, which will double feed |
+| `FEED` | `OK sheet=N status=…` | Moves the front sheet into the path, and reads it |
+| `PATH` | `OK sheet=N status=…` | Repeats the reading of the sheet in the path |
+| `STACK N` | `OK sheet=N tray=accepted` | Stacks the sheet in the path, if it's `clear` |
+| | `DIVERTED sheet=N tray=aside` | Otherwise sets it aside |
+| `ASIDE N` | `OK sheet=N tray=aside` | Sets aside the sheet in the path |
+| `TRAY accepted`, `TRAY aside` | `OK N=status …` | Lists a tray, oldest first |
+| `COUNT` | `OK loaded=… hopper=… path=… accepted=… aside=…` | Counts the sheets |
+| `RESET` | `OK` | Takes away the form and every sheet |
+
+| Status | Followed by | Meaning |
+|-|-|-|
+| `clear` | `orientation=… answers=… erasures=…` | Every row has an answer or is blank |
+| `ambiguous` | the same | At least one row is `?` |
+| `double_feed` | `with=M` | Two sheets are in the path. A command for N moves both |
+| `both_edges` | | Both edges have a cell of 4 or more, so either end could be the top |
+| `smudged_timing` | | The timing track has a cell of 4 or 5 |
+| `timing_count` | `expected=… found=…` | The count of timing marks isn't the form's |
+| `uneven_timing` | | One step between the marks' centers is at least twice another |
+| `too_narrow` | | The form has a bubble on or beyond the sheet's last column |
+
+A refused request changes nothing, and gets `ERR` and one word: `bad_arguments`, `bad_grid`,
+`bad_form`, `no_form`, `hopper_empty`, `path_occupied`, `path_empty`, `wrong_sheet` (N isn't the
+sheet in the path) or `full` (20,000 sheets have been loaded since the last reset, or memory is
+short). After `unknown_command`, `line_too_long` (over 64 KiB) or `overloaded`, the server closes
+the connection. A hopper full of the largest sheets takes about 450 MB.
+
+## What's proved
+- A row has an answer exactly when one bubble is a mark and no other has a cell above 3, and is
+  blank exactly when none has. Every other row is ambiguous. So an erasure is never the answer, and
+  never spoils one.
+- Rows are read only from a sheet that has the form's count of timing marks on one edge, and no cell
+  above 3 on the other. Each answer comes from the cells where that row's mark and bubbles cross.
+- A sheet gives the same rows, or the same fault, whichever way up it's fed.
+- A sheet is accepted exactly when it's to be stacked and its rows were read with none ambiguous.
+  Neither sheet of a stuck pair is ever accepted.
+- Every sheet loaded since the last reset is in exactly one of the hopper, the path and the trays,
+  and the machine's counts of them add up. A sheet goes to a tray only when it's in the path and it,
+  or the sheet that dragged it, is named.
+
+The rest is only tested: that a well-printed sheet isn't turned away, which fault a bad one is given,
+the list of erasures, parsing requests, wording replies, that each command calls the right function,
+and callers that act at once. The tests include generated sheets, a plain model of the paper path,
+and a full hopper of the largest sheets through the built server.
+
+## The code
+In src/, `grid` and `form` are the inputs. `timing`, `bubbles` and `reader` read a sheet, and
+`machine` moves it. `protocol`, `reply` and `talk` speak to callers.
