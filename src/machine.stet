@@ -65,11 +65,32 @@ pub type Machine {
       and every id: SheetId { @stuck_to.get(id) != scan.id }
   }
 
-  // Only a command to eject a sheet puts it in a tray, and only a reset takes it out.
+  // Until a reset, a pair stays stuck, and a sheet that was loaded alone stays alone.
+  claim every method except [reset] {
+    every id in 0..old @next_to_load { @stuck_to.get(id) == (old @stuck_to).get(id) }
+  }
+
+  // A sheet isn't altered while it's in the hopper.
+  claim every method {
+    every id in @next_to_feed..old @next_to_load { @hopper.get(id) == (old @hopper).get(id) }
+  }
+
+  // Each part of the machine is left alone by all but the commands that are listed for it. Their
+  // own claims say what those do.
+  claim every method except [set_form, reset] { @form == old @form }
+  claim every method except [load, load_stuck] { @next_to_load == old @next_to_load }
+  claim every method except [feed, reset] { @next_to_feed == old @next_to_feed }
+  claim every method except [feed, eject, reset] { @path == old @path }
+  claim every method except [reset] { @first_id == old @first_id }
   claim every method except [eject, reset] {
     every id: SheetId {
-      @accepted.has(id) == (old @accepted).has(id) and @aside.has(id) == (old @aside).has(id)
+      @accepted.get(id) == (old @accepted).get(id) and @aside.get(id) == (old @aside).get(id)
     }
+  }
+
+  // A refused command changes nothing.
+  claim every method {
+    if fails { identical(self, old self) }
   }
 
 spec fn is_in(path: Frozen<Scan>?, id: SheetId) -> Bool {
@@ -93,6 +114,8 @@ pub fn new() -> SharedState<Machine> { shared_state.new(Machine {}, Machine.visi
 // Takes away the form and every sheet. The numbers carry on, so that a late command for an old
 // sheet can't move a new one.
 pub fn Machine.reset(edit self) {
+  claim @form is none and @loaded() == 0
+
   id = @next_to_load
   self = Machine { first_id: id, next_to_feed: id, next_to_load: id }
 }
@@ -100,14 +123,18 @@ pub fn Machine.reset(edit self) {
 fn Machine.loaded(self) -> Int { @next_to_load - @first_id }
 
 // The form applies to sheets that are fed from now on. A sheet in the path keeps its reading.
-pub fn Machine.set_form(edit self, take form: Form) { @form = Frozen.of(form) }
+pub fn Machine.set_form(edit self, take form: Form) {
+  claim @form is some(current) and current.value == old form
+
+  @form = Frozen.of(form)
+}
 
 // Puts a sheet at the back of the hopper.
 pub fn Machine.load(edit self, take grid: Grid) -> SheetId {
   claim succeeds == (old @loaded() < 20_000)
   claim @loaded() == old @loaded() + Int(succeeds)
   claim if succeeds {
-    result == old @next_to_load and @hopper.get(result) == old grid
+    result == old @next_to_load and @hopper.get(result) == old grid and not @stuck_to.has(result)
   }
 
   if @loaded() >= max_sheets { fail Refusal.full }
@@ -119,8 +146,15 @@ pub fn Machine.load(edit self, take grid: Grid) -> SheetId {
 
 // Loads two sheets that will be fed together, and returns their numbers.
 pub fn Machine.load_stuck(edit self, take top: Grid, take bottom: Grid) -> (SheetId, SheetId) {
+  claim succeeds == (old @loaded() + 2 <= 20_000)
   claim @loaded() == old @loaded() + (if succeeds { 2 } else { 0 })
-  claim if succeeds { @stuck_to.get(result.0) == result.1 }
+  claim if succeeds {
+    result.0 == old @next_to_load and @stuck_to.get(result.0) == result.1
+  }
+
+  claim if succeeds {
+    @hopper.get(result.0) == old top and @hopper.get(result.1) == old bottom
+  }
 
   if @loaded() + 2 > max_sheets { fail Refusal.full }
   top_id = @load(top)
@@ -166,6 +200,7 @@ pub fn Machine.waiting(self) -> Scan { (@path else fail Refusal.path_empty).valu
 // the sheet has to be diverted.
 pub fn Machine.eject(edit self, id: SheetId, wanted: Tray) -> Tray {
   claim succeeds == (old @path is some(scan) and scan.id == id)
+  claim if succeeds { @path is none }
   claim @loaded() == old @loaded()
 
   // A sheet is accepted exactly when that's asked for and every row has been read without doubt.
@@ -183,6 +218,16 @@ pub fn Machine.eject(edit self, id: SheetId, wanted: Tray) -> Tray {
           or (succeeds and result is :accepted and is_in(old @path, other)))
       and @aside.has(other)
         == ((old @aside).has(other) or (succeeds and result is :aside and is_in(old @path, other)))
+  }
+
+  // A sheet is listed with the status that it had in the path, and the others keep theirs.
+  claim every other: SheetId {
+    if succeeds and old @path is some(scan) and is_in(old @path, other) {
+      (@accepted.get(other) else @aside.get(other)) == scan.reading.status()
+    } else {
+      @accepted.get(other) == (old @accepted).get(other)
+        and @aside.get(other) == (old @aside).get(other)
+    }
   }
 
   scan = @waiting()

@@ -113,6 +113,16 @@ test "sheets that are stuck together are fed together, and both are diverted" wi
   })
 }
 
+test "a pair stays stuck through the commands that come before its turn" with scenarios {
+  with_server(() => {
+    expect ask("LOAD 990 990\nLOAD 990 990") == "OK sheet=1 with=2\nOK sheet=3 with=4"
+    expect ask("FEED\nFORM 1:1\nSTACK 1") == "ERR no_form\nOK\nERR path_empty"
+    expect ask("FEED\nFORM 1:1") == "OK sheet=1 status=double_feed with=2\nOK"
+    expect ask("STACK 1\nFORM 1:1") == "DIVERTED sheet=1 tray=aside\nOK"
+    expect ask("FEED") == "OK sheet=3 status=double_feed with=4"
+  })
+}
+
 test "a pair is loaded whole or not at all" with scenarios {
   with_server(() => {
     expect ask("LOAD 990 9x0\nLOAD 990 990 990") == "ERR bad_grid\nERR bad_arguments"

@@ -97,7 +97,12 @@ test "any printed sheet reads back as it was filled in" (
 
 // ## The paper path
 
-// What's loaded, against the form "3:1,2".
+table Layout | blocks: Str {
+  three_rows | "3:1,2"
+  two_rows   | "2:1,2"
+}
+
+// What's loaded. Each is named for its status against the form of three rows.
 table Batch     | grids: Str                           | sheets: Size {
   clear         | "9900/0000/9090/0000/9000"           | 1
   ambiguous     | "9990/0000/9090/0000/9000"           | 1
@@ -106,15 +111,32 @@ table Batch     | grids: Str                           | sheets: Size {
   double_feed   | "9900/0000/9090/0000/9000 9900/0000/9090/0000/9000" | 2
 }
 
-type Step = load(Batch) | feed | stack | aside | stack_another | reset
+// Only the sheet that lacks a timing mark fits the form of two rows.
+table status_against(layout: Layout, batch: Batch) -> Str {
+  :three_rows | _             => batch.name
+  :two_rows   | :double_feed  => "double_feed"
+  :two_rows   | :timing_count => "clear"
+  :two_rows   | _             => "timing_count"
+}
+
+type Step =
+  | load(Batch)
+  | feed
+  | stack
+  | aside
+  | stack_another
+  | set_form(Layout)
+  | reset(next_form: Layout?)
 
 data Loaded { id: Int, batch: Batch }
+data Fed { id: Int, sheets: Size, status: Text, report: Text }
 
 type Model {
   next_id: Int = 1,
   loaded: Int = 0,
+  form: Layout? = none,
   hopper: List<Loaded> = [],
-  path: Loaded? = none,
+  path: Fed? = none,
   accepted: List<Text> = [],
   aside: List<Text> = [],
 }
@@ -127,32 +149,48 @@ fn Model.take_step(edit self, step: Step) {
       @next_id += batch.sheets
       @loaded += batch.sheets
     }
-    :feed if @path is not none => expect ask("FEED") == "ERR path_occupied"
-    :feed if @hopper.is_empty() => expect ask("FEED") == "ERR hopper_empty"
-    :feed => {
-      front = @hopper.remove(0)
-      expect ask("FEED").starts_with("OK sheet={front.id} status={front.batch.name}")
-      @path = front
-    }
+    :feed => @feed()
     :stack => @eject("STACK")
     :aside => @eject("ASIDE")
     :stack_another => expect ask("STACK {(@path?.id else 0) + 1}").starts_with("ERR ")
-    :reset => {
-      expect ask("RESET") == "OK" and ask("FORM 3:1,2") == "OK"
+    :set_form(layout) => @set_form(layout)
+    :reset(next_form) => {
+      expect ask("RESET") == "OK"
       self = Model { next_id: @next_id }
+      if next_form is some(layout) { @set_form(layout) }
+    }
+  }
+}
+
+fn Model.set_form(edit self, layout: Layout) {
+  expect ask("FORM {layout.blocks}") == "OK"
+  @form = layout
+}
+
+fn Model.feed(edit self) {
+  report = ask("FEED")
+  match @form {
+    _ if @path is not none => expect report == "ERR path_occupied"
+    none => expect report == "ERR no_form"
+    _ if @hopper.is_empty() => expect report == "ERR hopper_empty"
+    some(layout) => {
+      Loaded { id, batch } = @hopper.remove(0)
+      status = status_against(layout, batch)
+      expect report.starts_with("OK sheet={id} status={status}")
+      @path = Fed { id, sheets: batch.sheets, status, report }
     }
   }
 }
 
 fn Model.eject(edit self, command: Str) {
-  Loaded { id, batch } = @path.take() else {
+  Fed { id, sheets, status, .. } = @path.take() else {
     expect ask("{command} 1") == "ERR path_empty"
     return
   }
 
-  entries = List.filled_by(batch.sheets, at => "{id + at}={batch.name}")
+  entries = List.filled_by(sheets, at => "{id + at}={status}")
   response = ask("{command} {id}")
-  if command == "STACK" and batch is :clear {
+  if command == "STACK" and status == "clear" {
     expect response == "OK sheet={id} tray=accepted"
     @accepted.append(entries)
   } else {
@@ -163,16 +201,17 @@ fn Model.eject(edit self, command: Str) {
 
 test "the machine agrees with plain lists of sheets" (steps: List<Step>) {
   var model = Model {}
-  expect ask("FORM 3:1,2") == "OK"
+  if each(true, false) { model.set_form(:three_rows) }
   for step in steps {
     model.take_step(step)
+    expect ask("PATH") == (model.path?.report else "ERR path_empty")
     expect ask("TRAY accepted") == "OK {model.accepted.join(" ")}".trim()
     expect ask("TRAY aside") == "OK {model.aside.join(" ")}".trim()
     expect ask("COUNT").words().list() == [
       "OK",
       "loaded={model.loaded}",
       "hopper={model.hopper.sum(each => each.batch.sheets)}",
-      "path={model.path?.batch.sheets else 0}",
+      "path={model.path?.sheets else 0}",
       "accepted={model.accepted.size}",
       "aside={model.aside.size}",
     ]
