@@ -34,6 +34,7 @@ pub type Machine {
   claim @hopper.size() + count_in(@path) + @accepted.size() + @aside.size()
     == @next_to_load - @first_id
   claim 1 <= @first_id <= @next_to_feed <= @next_to_load
+  claim @hopper.size() == @next_to_load - @next_to_feed
   claim every id: SheetId { @hopper.has(id) == (@next_to_feed <= id < @next_to_load) }
   claim every id: SheetId {
     Int(is_in(@path, id)) + Int(@accepted.has(id)) + Int(@aside.has(id))
@@ -194,7 +195,15 @@ pub fn Machine.feed(edit self) -> Scan {
   scan
 }
 
-pub fn Machine.waiting(self) -> Scan { (@path else fail Refusal.path_empty).value }
+pub fn Machine.waiting(self) -> Scan {
+  claim if @path is some(scan) {
+    succeeds and result == scan.value
+  } else {
+    fails Refusal.path_empty
+  }
+
+  (@path else fail Refusal.path_empty).value
+}
 
 // Moves the waiting sheet to a tray, and returns that tray. It's the one that was asked for, unless
 // the sheet has to be diverted.
@@ -241,14 +250,36 @@ pub fn Machine.eject(edit self, id: SheetId, wanted: Tray) -> Tray {
   tray
 }
 
+spec fn Machine.tray_status(self, tray: Tray, id: SheetId) -> Status? {
+  match tray {
+    :accepted => @accepted.get(id)
+    :aside => @aside.get(id)
+  }
+}
+
 // Lists a tray's sheets, in the order that they arrived.
 pub fn Machine.contents(self, tray: Tray) -> List<(SheetId, Status)> {
+  claim every (id, status) in result { @tray_status(tray, id) == status }
+  claim every id: SheetId {
+    if @tray_status(tray, id) is some(status) { result.has((id, status)) }
+  }
+
+  claim every at in 1..result.size { result[at - 1].0 < result[at].0 }
+
   sheets = if tray is :accepted { @accepted } else { @aside }
-  sheets.keys().sorted().map(id => (id, sheets.at(id)))
+  var listing = List<(SheetId, Status)>()
+  for id in @first_id..@next_to_feed {
+    if sheets.get(id) is some(status) { listing.push((id, status)) }
+  }
+
+  listing
 }
 
 pub fn Machine.counts(self) -> Counts {
   claim result.hopper + result.path + result.accepted + result.aside == result.loaded
+  claim result.loaded == @next_to_load - @first_id
+  claim result.hopper == @next_to_load - @next_to_feed
+  claim result.accepted == @accepted.size() and result.aside == @aside.size()
 
   Counts {
     loaded: @loaded(),
