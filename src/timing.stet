@@ -22,10 +22,40 @@ pub spec fn are_the_marks(track: [Darkness], marks: [Span]) -> Bool {
     and every at in 1..marks.size { marks[at - 1].end < marks[at].start }
 }
 
+// For claims: a cell is neither faint nor dark.
+pub spec fn is_smudged(track: [Darkness]) -> Bool {
+  any cell in track { cell == 4 or cell == 5 }
+}
+
+// For claims: one step between the centers of neighboring marks is at least twice another.
+pub spec fn is_uneven(marks: [Span]) -> Bool {
+  steps = steps_between(marks)
+  any long in steps {
+    any short in steps { long >= 2 * short }
+  }
+}
+
+// The steps are in half lines, so that they're whole numbers.
+spec fn steps_between(marks: [Span]) -> [Int] {
+  range_list(1, marks.size)
+    .map(at => (marks[at].start - marks[at - 1].start) + (marks[at].end - marks[at - 1].end))
+}
+
 // Returns the lines that each row covers, from top to bottom.
 pub fn find_rows(track: [Darkness], expected: Size) -> List<Span> {
   claim if succeeds { result.size == expected and are_the_marks(track, result) }
   claim if track.all(cell => cell <= 3) and expected > 0 { fails Fault.timing_count(expected, 0) }
+
+  // A track is refused for the first of these faults that it has, and for nothing else.
+  claim if is_smudged(track) {
+    fails Fault.smudged_timing
+  } else if count_marks(track) != expected {
+    fails Fault.timing_count(wanted, found) and wanted == expected and found == count_marks(track)
+  } else if is_uneven(dark_runs(track)) {
+    fails Fault.uneven_timing
+  } else {
+    succeeds and result == dark_runs(track)
+  }
 
   if track.any(cell => max_faint < cell < min_dark) { fail Fault.smudged_timing }
   marks = dark_runs(track)
@@ -34,7 +64,7 @@ pub fn find_rows(track: [Darkness], expected: Size) -> List<Span> {
   marks
 }
 
-fn dark_runs(track: [Darkness]) -> List<Span> {
+pub fn dark_runs(track: [Darkness]) -> List<Span> {
   claim are_the_marks(track, result)
 
   var runs = List<Span>()
@@ -60,9 +90,12 @@ fn dark_runs(track: [Darkness]) -> List<Span> {
 // A sheet that has lost one mark and gained a stray one has the right count, but its answers would
 // be read into the wrong rows. The lost mark doubles a step, or the stray one halves another.
 fn is_evenly_spaced(marks: [Span]) -> Bool {
+  claim result == not is_uneven(marks)
+
   doubled_centers = marks.map(mark => mark.start + mark.end)
   var steps = List<Int>()
   for at in 1..marks.size { steps.push(doubled_centers[at] - doubled_centers[at - 1]) }
+  prove steps == steps_between(marks)
   shortest = steps.min() else return true
   steps.all(step => step < 2 * shortest)
 }

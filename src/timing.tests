@@ -30,3 +30,33 @@ test "a lost mark and a stray one don't cancel out" {
 test "paper that slips a little is still read" {
   expect rows("9090090", 3) == [(0, 0), (2, 2), (5, 5)]
 }
+
+test "a smudge is found on any line of the longest track" {
+  track = "90".repeat(128)
+  smudge = each(4, 5)
+  expect rows(track, 128).size == 128
+  for y in 0..256 {
+    expect rows("{track[..y]}{smudge}{track[y + 1..]}", 128) fails :smudged_timing
+  }
+}
+
+test "a doubled step is found anywhere on a long track, and a slightly shorter one is read" {
+  for above in 1..127 {
+    (top, bottom) = ("90".repeat(above), "90".repeat(127 - above))
+    expect rows("{top}00{bottom}", 127) fails :uneven_timing
+    expect rows("{top}0{bottom}", 127).size == 127
+  }
+}
+
+// The rows between the two would otherwise each be read as their neighbor.
+test "a lost mark in the middle of a long track isn't made up for by a stray one elsewhere" {
+  for lost in 1..63 {
+    for stray_below in 0..64 {
+      if stray_below == lost or stray_below == lost - 1 { continue }
+      var pieces: List<Text> = List.filled(64, "9000")
+      pieces[lost] = "0000"
+      pieces[stray_below] = "9090"
+      expect rows(pieces.join(""), 64) fails :uneven_timing
+    }
+  }
+}
