@@ -20,8 +20,17 @@ pub data Grid { width: Int, lines: List<List<Darkness>> }
 // A run of lines or columns, from `start` up to but not including `end`.
 pub data Span { start: Size, end: Size } where start < end
 
-pub fn Grid.left_edge(self) -> List<Darkness> { @lines.map(line => line[0]) }
-pub fn Grid.right_edge(self) -> List<Darkness> { @lines.map(line => line[@width - 1]) }
+pub fn Grid.left_edge(self) -> List<Darkness> {
+  claim result.size == @lines.size and every y, cell in result { cell == @lines[y][0] }
+
+  @lines.map(line => line[0])
+}
+
+pub fn Grid.right_edge(self) -> List<Darkness> {
+  claim result.size == @lines.size and every y, cell in result { cell == @lines[y][@width - 1] }
+
+  @lines.map(line => line[@width - 1])
+}
 
 // The same sheet, given half a turn.
 pub fn Grid.turned(self) -> Grid {
@@ -38,6 +47,10 @@ pub fn Grid.turned(self) -> Grid {
 // The cells where some lines cross some columns.
 pub fn Grid.patch(self, lines: Span, columns: Span) -> List<Darkness> {
   require lines.end <= @lines.size and columns.end <= @width
+
+  // Each cell is there once, in reading order, so the patch's average is the bubble's.
+  claim result == range_list(lines.start, lines.end)
+    .flat_map(y => range_list(columns.start, columns.end).map(x => @lines[y][x]))
   claim result.size == (lines.end - lines.start) * (columns.end - columns.start)
   claim every cell: Darkness {
     result.has(cell) == any y in lines.start..lines.end {

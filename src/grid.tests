@@ -15,3 +15,8 @@ test "a grid is from 3 by 1 to 64 by 256" {
 test "half a turn reverses both the lines and the columns" {
   expect parse("123/456")?.turned() == parse("654/321")
 }
+
+test "a patch has each of its cells once, even where they repeat" {
+  sheet = parse("11111/19991/10901/11111") else panic("it's a grid")
+  expect sheet.patch(Span { start: 1, end: 3 }, Span { start: 1, end: 4 }) == [9, 9, 9, 0, 9, 0]
+}

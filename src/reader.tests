@@ -28,6 +28,12 @@ test "each row is read on the lines of its timing mark, in the columns of the fo
   expect reading.status() == :clear
 }
 
+test "a bubble is averaged over all of its lines and columns" {
+  expect scan("1:1-3", ["99990", "90900"]).answers() == [:choice(0)]
+  expect scan("1:1-3", ["99990", "90000"]).answers() == [:ambiguous]
+  expect scan("1:1-3", ["90000", "99990"]).answers() == [:ambiguous]
+}
+
 test "an ambiguous row doesn't spoil the others, but the sheet isn't read with confidence" {
   reading = scan("2:1,2", ["9990", "0000", "9090"])
   expect reading.answers() == [:ambiguous, :choice(1)]
