@@ -13,7 +13,7 @@ pub type Answer = choice(Size) | blank | ambiguous
 
 pub data Row { answer: Answer, erasures: List<Size> }
 
-// These two are for claims. They spell out README.md's numbers, so that the code's are checked.
+// These three are for claims. They spell out README.md's numbers, so that the code's are checked.
 pub spec fn is_solid(bubble: [Darkness]) -> Bool {
   bubble.size > 0 and bubble.sum() >= 6 * bubble.size
 }
@@ -22,11 +22,16 @@ pub spec fn is_faint(bubble: [Darkness]) -> Bool {
   every cell in bubble { cell <= 3 }
 }
 
+pub spec fn is_erasure(bubble: [Darkness]) -> Bool {
+  is_faint(bubble) and any cell in bubble { cell >= 2 }
+}
+
 // A mark is judged by its average, but an erasure by its darkest cell. Otherwise a thin, dark tick
 // in a large bubble would average out to nothing.
 fn shade_of(bubble: [Darkness]) -> Shade {
   claim (result is :marked) == is_solid(bubble)
   claim (result is :clean | :erased) == is_faint(bubble)
+  claim (result is :erased) == is_erasure(bubble)
 
   if bubble.all(cell => cell <= max_clean) { return :clean }
   if bubble.all(cell => cell <= max_faint) { return :erased }
@@ -63,8 +68,13 @@ pub spec fn is_right_answer(answer: Answer, bubbles: [Bubble]) -> Bool {
   }
 }
 
+pub spec fn erasures_in(bubbles: [Bubble]) -> [Int] {
+  range_list(0, bubbles.size).filter(at => is_erasure(bubbles[at]))
+}
+
 pub fn read_row(bubbles: [Bubble]) -> Row {
   claim is_right_answer(result.answer, bubbles)
+  claim result.erasures == erasures_in(bubbles)
 
   // The harm: a candidate is given an answer where they left nothing dark, or a bubble where they
   // did is passed over without anyone being told.

@@ -54,15 +54,13 @@ fn read_upright(form: Form, sheet: Grid) -> List<Row> {
     result.size == form.rows.size and timing.count_marks(sheet.left_edge()) == result.size
   }
 
-  // Each row's answer comes from the cells where its timing mark's lines cross its bubbles'
-  // columns.
+  // Each row's answer and erasures come from the cells where its timing mark's lines cross its
+  // bubbles' columns.
   claim if succeeds {
     marks = timing.find_rows(sheet.left_edge(), form.rows.size)
     every at, row in result {
-      bubbles.is_right_answer(
-        row.answer,
-        form.rows[at].map(columns => sheet.patch(marks[at], columns)),
-      )
+      patches = form.rows[at].map(columns => sheet.patch(marks[at], columns))
+      bubbles.is_right_answer(row.answer, patches) and row.erasures == bubbles.erasures_in(patches)
     }
   }
 
