@@ -13,6 +13,12 @@ pub type Reading = rows(orientation: Orientation, rows: List<Row>) | unreadable(
 pub type Status = clear | ambiguous | unreadable(Fault)
 
 pub fn Reading.status(self) -> Status {
+  claim match result {
+    :clear => self is :rows(_, rows) and every row in rows { row.answer is not :ambiguous }
+    :ambiguous => self is :rows(_, rows) and any row in rows { row.answer is :ambiguous }
+    :unreadable(fault) => self == :unreadable(fault)
+  }
+
   match self {
     :rows(_, rows) => if rows.any(row => row.answer is :ambiguous) { :ambiguous } else { :clear }
     :unreadable(fault) => :unreadable(fault)
@@ -24,7 +30,43 @@ spec fn has_track(sheet: Grid, marks: Int) -> Bool {
     and every line in sheet.lines { line[sheet.width - 1] <= 3 }
 }
 
+spec fn has_ink_in(sheet: Grid, column: Int) -> Bool {
+  require 0 <= column < sheet.width
+
+  any line in sheet.lines { line[column] >= 4 }
+}
+
+// An upright sheet gets the first of these faults that it has, and is read if it has none. This is
+// README.md's table of statuses.
+spec fn has_right_status(reading: Reading, form: Form, upright: Grid) -> Bool {
+  track = upright.left_edge()
+  if timing.is_smudged(track) {
+    reading is :unreadable(:smudged_timing)
+  } else if timing.count_marks(track) != form.rows.size {
+    reading is :unreadable(:timing_count(expected, found))
+      and expected == form.rows.size
+      and found == timing.count_marks(track)
+  } else if timing.is_uneven(timing.dark_runs(track)) {
+    reading is :unreadable(:uneven_timing)
+  } else if any row in form.rows {
+    any columns in row { columns.end - 1 >= upright.width - 1 }
+  } {
+    reading is :unreadable(:too_narrow)
+  } else {
+    reading is :rows(_, _)
+  }
+}
+
 pub fn read_sheet(form: Form, sheet: Grid) -> Reading {
+  // A sheet is turned only if its right edge has ink, and is refused only for a fault that it has.
+  claim if not has_ink_in(sheet, sheet.width - 1) {
+    has_right_status(result, form, sheet) and result is not :rows(:upside_down, _)
+  } else if not has_ink_in(sheet, 0) {
+    has_right_status(result, form, sheet.turned()) and result is not :rows(:upright, _)
+  } else {
+    result is :unreadable(:both_edges)
+  }
+
   // Rows are read only if one edge has the form's count of timing marks, and the other has no ink.
   claim if result is :rows(orientation, rows) {
     rows.size == form.rows.size and match orientation {

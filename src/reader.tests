@@ -60,6 +60,14 @@ test "a sheet with ink on both edges isn't read either way up" {
   expect scan("2:1,2", ["9900", "0003", "9090"]).status() == :clear
 }
 
+test "a sheet with several faults gets the first in README.md's table" {
+  uneven: List<Str> = ["9900", "0000", "9900", "0000", "0000", "0000", "9900"]
+  expect scan("2:1,3", uneven + ["5004"]) == :unreadable(:both_edges)
+  expect scan("2:1,3", uneven + ["5000"]) == :unreadable(:smudged_timing)
+  expect scan("2:1,3", uneven) == :unreadable(:timing_count(2, 3))
+  expect scan("3:1,3", uneven) == :unreadable(:uneven_timing)
+}
+
 test "a sheet with clean edges has no timing marks" {
   expect scan("1:1,2", ["0900"]) == :unreadable(:timing_count(1, 0))
 }
