@@ -7,7 +7,15 @@ const max_bubbles = 26                // They're named A to Z.
 
 // A row has one timing mark, and a run of columns for each of its bubbles.
 pub type Form { pub readonly rows: List<List<Span>> }
-  claim @rows.size > 0
+  claim 1 <= @rows.size <= 128
+  claim every row in @rows { is_row(row) }
+
+// For claims: each bubble has a letter, and shares no cell with another or with the timing track.
+spec fn is_row(bubbles: [Span]) -> Bool {
+  1 <= bubbles.size <= 26
+    and (every columns in bubbles { 1 <= columns.start and columns.end - 1 <= 62 })
+    and every at in 1..bubbles.size { bubbles[at - 1].end <= bubbles[at].start }
+}
 
 // Reads blocks of rows that are alike. "20:2,4,6" is 20 rows with bubbles in columns 2, 4 and 6,
 // and "1:2-3,5-6" is one row of two bubbles that are each two columns wide.
@@ -24,6 +32,8 @@ pub fn parse(blocks: [Str]) -> Form? {
 }
 
 fn parse_bubbles(text: Str) -> List<Span>? {
+  claim if result is some(bubbles) { is_row(bubbles) }
+
   var bubbles = List<Span>()
   for word in text.split(',') {
     columns = try parse_columns(word)

@@ -31,3 +31,36 @@ test "a sheet needs an edge beyond its last bubble" {
   form = form_of("1:2 1:2-4 1:3") else panic("it's a form")
   expect form.fits(6) and not form.fits(5)
 }
+
+type Rows = Int where 1 <= it <= 70
+type Gap = Int where 0 <= it <= 20
+type Width = Int where 1 <= it <= 20
+type Few<T> = List<T> where 1 <= it.size <= 4
+
+test "a form reads back as it was written, if it's within the limits" (
+  blocks: Few<(Rows, Few<(Gap, Width)>)>,
+) {
+  var words = List<Text>(), rows = List<List<Span>>()
+  for (count, bubbles) in blocks {
+    var row = List<Span>()
+    for (gap, width) in bubbles {
+      start = (row.last()?.end else 1) + gap
+      row.push(Span { start, end: start + width })
+    }
+
+    words.push("{count}:{row.map(columns => written(columns)).join(",")}")
+    rows.grow_by(count, row)
+  }
+
+  parsed = form_of(words.join(" "))
+  if rows.size <= 128 and rows.all(row => row.all(columns => columns.end <= 63)) {
+    expect parsed?.rows == rows
+  } else {
+    expect parsed is none
+  }
+}
+
+fn written(columns: Span) -> Text {
+  last = columns.end - 1
+  if last == columns.start { "{last}" } else { "{columns.start}-{last}" }
+}

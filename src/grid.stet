@@ -61,8 +61,30 @@ pub fn Grid.patch(self, lines: Span, columns: Span) -> List<Darkness> {
   @lines[lines.start..lines.end].flat_map(line => copy line[columns.start..columns.end])
 }
 
+// For claims: these are README.md's limits.
+spec fn is_sheet(text: Str) -> Bool {
+  lines = text.parts('/')
+  1 <= lines.size <= 256
+    and 3 <= lines[0].size <= 64
+    and every line in lines { line.size == lines[0].size and is_digits(line) }
+}
+
+spec fn is_digits(text: [u8]) -> Bool {
+  every byte in text { '0' <= byte <= '9' }
+}
+
+spec fn spells(digits: [u8], cells: [Darkness]) -> Bool {
+  cells.size == digits.size and every x, cell in cells { cell == digits[x] - '0' }
+}
+
 // Reads lines of digits with a slash between them, as in "9070/0000/9007".
 pub fn parse(text: Str) -> Grid? {
+  claim (result is not none) == is_sheet(text)
+  claim if result is some(sheet) {
+    sheet.lines.size == text.parts('/').size
+      and every y, line in sheet.lines { spells(text.parts('/')[y], line) }
+  }
+
   var lines = List<List<Darkness>>()
   for digits in text.split('/') {
     if lines.size == max_height { return none }
@@ -75,6 +97,9 @@ pub fn parse(text: Str) -> Grid? {
 }
 
 fn parse_line(digits: Str) -> List<Darkness>? {
+  claim (result is not none) == (digits.size <= 64 and is_digits(digits))
+  claim if result is some(cells) { spells(digits, cells) }
+
   if digits.size > max_width { return none }
   var cells = List<Darkness>()
   for digit in digits.bytes {
