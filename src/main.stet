@@ -4,10 +4,15 @@
 
 import cli
 import net
+import shared_state
 import tasks
 import server/listener
 import ./machine { Scanner }
 import ./talk
+
+// Nothing but a caller's request changes the machine.
+claim never uses shared_state.change except [talk.respond]
+claim never uses talk.respond except [talk.handle_connection]
 
 data Options is cli.Cli {
   listen: net.Address,  // where callers connect

@@ -16,6 +16,15 @@ pub type Request =
   | reset
 
 pub fn parse(line: [u8]) -> Request {
+  // A sheet is moved only by a line that names it, and is stacked only by STACK.
+  claim if succeeds and result is :eject(id, wanted) {
+    line.word_list() is [command, number]
+      and command == (if wanted is :accepted { "STACK" } else { "ASIDE" })
+      and parsed_int(number) == id
+  }
+
+  claim if succeeds and result is :reset { line.word_list() is ["RESET"] }
+
   text = line.utf8() else fail Refusal.unknown_command
   words = text.words().list()
   match words {

@@ -4,7 +4,7 @@ import shared_state
 import tasks
 import server/config
 import server/listener
-import ./machine { Scanner }
+import ./machine { Machine, Scanner }
 import ./protocol { Request }
 import ./refusal { Refusal }
 import ./reply
@@ -21,6 +21,8 @@ pub const options: listener.Options = listener.Options {
 }
 
 pub fn handle_connection(edit connection: listener.Connection) {
+  claim before respond(request) { last protocol.parse returned parsed and parsed == request }
+
   loop {
     connection.mark_idle()  // A shutdown doesn't wait for a connection that is between requests.
     line = connection.read_line(max_line_size)
@@ -36,6 +38,16 @@ pub fn handle_connection(edit connection: listener.Connection) {
 
 // Each request is one call on the machine, so no other caller can act in the middle of it.
 fn respond(request: Request) -> Text {
+  claim shared_state.change.calls.size + shared_state.read.calls.size <= 1
+
+  // The machine is changed only as the request asks.
+  claim before Machine.set_form(_, form) { request == :set_form(form) }
+  claim before Machine.load(_, grid) { request == :load(grid) or request is :load_stuck(_, _) }
+  claim before Machine.load_stuck(_, top, bottom) { request == :load_stuck(top, bottom) }
+  claim before Machine.feed(_) { request is :feed }
+  claim before Machine.eject(_, id, wanted) { request == :eject(id, wanted) }
+  claim before Machine.reset(_) { request is :reset }
+
   match request {
     :set_form(form) => {
       shared_state.change(Scanner, (scanner, _) => scanner.set_form(form))
