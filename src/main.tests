@@ -192,6 +192,61 @@ test "a line that isn't a command, or is too long, closes the connection" with s
   })
 }
 
+test "a command is in upper case, and a blank line isn't one" with scenarios {
+  line = each("count", "Count", "", "\r", " ")
+  with_server(() => {
+    reply = write_bytes("ann", "{line}\n", 1s)
+    expect reply.bytes() == "ERR unknown_command\n" and reply.is_closed()
+  })
+}
+
+test "a line may have exactly 64 KiB" with scenarios {
+  with_server(() => {
+    expect ask("LOAD 9090".pad_end(65_536)) == "OK sheet=1"
+    expect ask("LOAD 9090".pad_end(65_537)) == "ERR line_too_long"
+  })
+}
+
+test "a connection that begins as HTTP is closed with no reply, and its body isn't run"
+    with scenarios {
+  request = each("GET / HTTP/1.1\r\n", "POST / HTTP/1.1\r\nContent-Length: 7\r\n\r\n\nRESET\n")
+  with_server(() => {
+    expect ask("LOAD 9090") == "OK sheet=1"
+    reply = write_bytes("browser", request, 1s)
+    expect reply.bytes().is_empty() and reply.is_closed()
+    expect ask("COUNT") == "OK loaded=1 hopper=1 path=0 accepted=0 aside=0"
+  })
+}
+
+// It might have been the start of "STACK 12".
+test "a line that's cut off isn't run" with scenarios {
+  with_server(() => {
+    report = feed("99000/00000/90090")
+    expect write_bytes("ann", "STACK 1", 1s).bytes().is_empty()
+    close("ann")
+    wait(1s)
+    expect ask("PATH") == report
+  })
+}
+
+test "a connection is closed after 5 minutes of silence, with no reply" with scenarios {
+  with_server(() => {
+    expect ask("LOAD 9090") == "OK sheet=1"
+    expect not write_bytes("operator", "", 295s).is_closed()
+    ending = write_bytes("operator", "", 10s)
+    expect ending.bytes().is_empty() and ending.is_closed()
+  })
+}
+
+test "a request has 30 seconds to arrive, however it trickles in" with scenarios {
+  with_server(() => {
+    for piece in ["LO", "AD", " 9", "09"] { expect not write_bytes("ann", piece, 7s).is_closed() }
+    ending = write_bytes("ann", "0", 4s)
+    expect ending.bytes().is_empty() and ending.is_closed()
+    expect ask("COUNT") == "OK loaded=0 hopper=0 path=0 accepted=0 aside=0"
+  })
+}
+
 test "callers that load at once each get a different sheet number" with scenarios {
   with_server(() => {
     replies = simulate(only: [], () => tasks.map_index(3, i => ask_as("caller-{i}", "LOAD 9090")))
