@@ -95,6 +95,35 @@ test "any printed sheet reads back as it was filled in" (
   ]
 }
 
+test "every row and letter of the largest form is reported in its own place" {
+  alphabet = "ABCDEFGHIJKLMNOPQRSTUVWXYZ"
+  doubtful_row = each(none, some(0), some(64), some(127))
+  var lines = List<Text>(), answers = List<Text>(), erasures = List<Text>()
+  for row in 0..128 {
+    (marked, erased) = (row % 26, (row + 1 + row / 26) % 26)
+    var cells = List.filled(26, 0)
+    cells[marked] = if doubtful_row == row { 5 } else { 9 }
+    cells[erased] = 3
+    lines.push("9{cells.map(cell => "{cell}").join("")}0")
+    lines.push("0".repeat(28))
+    answers.push(if doubtful_row == row { "?" } else { alphabet[marked..marked + 1] })
+    erasures.push("{row + 1}{alphabet[erased..erased + 1]}")
+  }
+
+  (status, outcome) = if doubtful_row is none {
+    ("clear", "OK sheet=1 tray=accepted")
+  } else {
+    ("ambiguous", "DIVERTED sheet=1 tray=aside")
+  }
+
+  expect ask("FORM 128:{List.filled_by(26, at => "{at + 1}").join(",")}") == "OK"
+  expect ask("LOAD {lines.join("/")}") == "OK sheet=1"
+  expect ask("FEED")
+    == "OK sheet=1 status={status} orientation=upright"
+      + " answers={answers.join(",")} erasures={erasures.join(",")}"
+  expect ask("STACK 1") == outcome
+}
+
 // ## The paper path
 
 table Layout | blocks: Str {
