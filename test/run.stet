@@ -1,28 +1,13 @@
 // Runs the built server, for what a simulation can't show: real sockets, speed and memory. Many
 // callers fill the hopper with the largest sheets, and then every sheet is read and stacked.
-import exec
 import net
 import settings
 import tasks
-import unix
+import ./built_server { ask, check }
 
 const callers = 100
 const sheets = 20_000
 const rows = 128
-
-fn ask(socket: net.Conn, request: Str) -> Text {
-  socket.add("{request}\n".bytes)
-  var reply = List<u8>()
-  while not reply.ends_with("\n") { reply.append(socket.next() else panic("the server hung up")) }
-  reply.utf8_lossy().trim()
-}
-
-fn check(socket: net.Conn, request: Str, expected: Str) {
-  reply = ask(socket, request)
-  if reply != expected {
-    panic("{request.first_bytes(20)} got {reply.first_bytes(200)}")
-  }
-}
 
 // 64 by 256, and upside down. In every row Z is marked and A to Y are erased, for the longest
 // reply.
@@ -72,12 +57,8 @@ fn stack_every_sheet(socket: net.Conn) {
 }
 
 fn main() {
-  program = Env.get("PROGRAM") else panic("PROGRAM isn't set")
   port = settings.port("PORT") else panic("PORT isn't set")
-  command = exec.any_program(program, ["--listen", "127.0.0.1:{port}"])
-  :started(server) = exec.start(command, exec.Start { output: :pipe, error: :inherit })
-    else panic("the server didn't start")
-  if Exec.stream(server, :output)?.next() is none { panic("the server didn't start") }
+  server = built_server.start(port)
 
   fill_hopper(port)
   socket = net.connect("127.0.0.1", port)
@@ -85,10 +66,5 @@ fn main() {
   stack_every_sheet(socket)
   check(socket, "RESET", "OK")
   check(socket, "LOAD {largest_sheet()} {largest_sheet()}", "OK sheet=20001 with=20002")
-
-  // On Windows, :term is a kill.
-  stopped = exec.stop(server, :term, 10s)
-  if stopped is not :exited(0) and Process.system() is not :windows {
-    panic("the server didn't stop cleanly")
-  }
+  built_server.stop(server)
 }

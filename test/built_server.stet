@@ -1,0 +1,35 @@
+// Starts the built server, and talks to it, for the scripts in this folder.
+import exec
+import net
+import unix
+
+pub fn start(port: net.Port, take settings: List<exec.EnvVar> = []) -> exec.Child {
+  program = Env.get("PROGRAM") else panic("PROGRAM isn't set")
+  command = exec.any_program(program, ["--listen", "127.0.0.1:{port}"])
+  :started(server) = exec.start(command, exec.Start { output: :pipe, error: :inherit, settings })
+    else panic("the server didn't start")
+  if Exec.stream(server, :output)?.next() is none { panic("the server didn't start") }
+  server
+}
+
+pub fn ask(socket: net.Conn, request: Str) -> Text {
+  socket.add("{request}\n".bytes)
+  var reply = List<u8>()
+  while not reply.ends_with("\n") { reply.append(socket.next() else panic("the server hung up")) }
+  reply.utf8_lossy().trim()
+}
+
+pub fn check(socket: net.Conn, request: Str, expected: Str) {
+  reply = ask(socket, request)
+  if reply != expected {
+    panic("{request.first_bytes(20)} got {reply.first_bytes(200)}")
+  }
+}
+
+pub fn stop(take server: exec.Child) {
+  // On Windows, :term is a kill.
+  stopped = exec.stop(server, :term, 10s)
+  if stopped is not :exited(0) and Process.system() is not :windows {
+    panic("the server didn't stop cleanly")
+  }
+}
