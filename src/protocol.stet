@@ -23,6 +23,10 @@ pub fn parse(line: [u8]) -> Request {
       and parsed_int(number) == id
   }
 
+  // Two grids on a line are never loaded as anything but a stuck pair.
+  claim if succeeds and line.word_list() is ["LOAD", _, _] { result is :load_stuck(_, _) }
+
+  // Only RESET empties the machine.
   claim if succeeds and result is :reset { line.word_list() is ["RESET"] }
 
   text = line.utf8() else fail Refusal.unknown_command

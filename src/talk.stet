@@ -40,13 +40,16 @@ pub fn handle_connection(edit connection: listener.Connection) {
 fn respond(request: Request) -> Text {
   claim shared_state.change.calls.size + shared_state.read.calls.size <= 1
 
-  // The machine is changed only as the request asks.
+  // The machine is changed only as the request asks. Loading a pair calls `load` for each sheet.
   claim before Machine.set_form(_, form) { request == :set_form(form) }
   claim before Machine.load(_, grid) { request == :load(grid) or request is :load_stuck(_, _) }
   claim before Machine.load_stuck(_, top, bottom) { request == :load_stuck(top, bottom) }
   claim before Machine.feed(_) { request is :feed }
   claim before Machine.eject(_, id, wanted) { request == :eject(id, wanted) }
   claim before Machine.reset(_) { request is :reset }
+
+  // A pair is refused, or is loaded as a pair.
+  claim if succeeds and request is :load_stuck(_, _) { Machine.load_stuck returned _ }
 
   match request {
     :set_form(form) => {
