@@ -25,9 +25,10 @@
 - Ink outside the bubbles and the two edge columns is ignored, even just above or below a row.
 - A sheet with several faults gets the first in README.md's table of statuses.
 - A sheet with clean edges has 0 timing marks.
-- A lost timing mark and a stray one are caught only by uneven spacing. If the marks are still evenly
-  spaced, as when the first is lost and a stray one follows the last, they can't be told from a sheet
-  that was printed lower down. Nor can they on a form of one or two rows.
+- A lost timing mark and a stray one are caught only by uneven spacing. If no step is then twice
+  another, the sheet is read by the marks that it has. That happens when the first is lost and a stray
+  one follows the last, when the stray one is close to where the lost one was, and on any form of one
+  or two rows.
 - A sheet stays in the path when its caller disconnects, and keeps its reading if the form changes.
   Any caller may move it.
 - Sheet numbers start at 1 when the server starts, and a reset doesn't reuse them.

@@ -58,7 +58,9 @@ A row with one mark and no doubtful bubble has that mark's letter as its answer.
 blank, `-`. Any other row is ambiguous, `?`. Erasures are listed by row and letter, as in `1B,7A`.
 
 ## Commands
-A request is one line, and so is its reply.
+A request is one line, and so is its reply. But a connection that begins as HTTP, TLS or STUN does,
+such as with `GET / HTTP/1.1`, is closed with no reply, so that a web page can't send commands. Nor
+is there a reply to a line that's never finished, which isn't run.
 
 | Request | Reply | What it does |
 |-|-|-|
@@ -92,22 +94,48 @@ short). After `unknown_command`, `line_too_long` (over 64 KiB) or `overloaded`, 
 the connection. A hopper full of the largest sheets takes about 450 MB.
 
 ## What's proved
+**Reading a sheet**
+- A grid is taken exactly when it's a rectangle of digits within the limits, and its cells are those
+  digits. A form that's taken keeps its limits, and its bubbles don't overlap.
+- A sheet gets the first fault that it has, from `both_edges` to `too_narrow` in the table above, and
+  its rows are read exactly when it has none. So one with a smudged or uneven timing track or the
+  wrong count of marks is never read, and a well-printed one always is.
+- Each bubble is judged from the cells where its columns cross its row's timing mark, with each cell
+  counted once.
 - A row has an answer exactly when one bubble is a mark and no other has a cell above 3, and is
   blank exactly when none has. Every other row is ambiguous. So an erasure is never the answer, and
-  never spoils one.
-- Rows are read only from a sheet that has the form's count of timing marks on one edge, and no cell
-  above 3 on the other. Each answer comes from the cells where that row's mark and bubbles cross.
+  never spoils one. A row lists all of its erasures, and nothing else.
 - A sheet gives the same rows, or the same fault, whichever way up it's fed.
-- A sheet is accepted exactly when it's to be stacked and its rows were read with none ambiguous.
-  Neither sheet of a stuck pair is ever accepted.
-- Every sheet loaded since the last reset is in exactly one of the hopper, the path and the trays,
-  and the machine's counts of them add up. A sheet goes to a tray only when it's in the path and it,
-  or the sheet that dragged it, is named.
 
-The rest is only tested: that a well-printed sheet isn't turned away, which fault a bad one is given,
-the list of erasures, parsing requests, wording replies, that each command calls the right function,
-and callers that act at once. The tests include generated sheets, a plain model of the paper path,
-and a full hopper of the largest sheets through the built server.
+**Moving it**
+- A sheet is accepted exactly when it's to be stacked and its rows were read with none ambiguous.
+- A pair stays stuck until a reset. It's fed as a double feed, and neither sheet is ever accepted.
+- Every sheet loaded since the last reset is in exactly one of the hopper, the path and the trays,
+  and the machine's counts of them add up. A tray's list has each of its sheets once, in order, with
+  the status that it had in the path.
+- Sheets are fed in the order that they were loaded, unaltered, and are read against the latest form.
+  A reading doesn't change while it waits in the path. Only FORM and RESET change the form.
+- A sheet goes to a tray only when it's in the path and a STACK or ASIDE line names it, or the sheet
+  that dragged it. Only RESET takes sheets away, and no number is used twice.
+- A request reads or changes the machine in one step at most, and nothing else changes it. A command
+  that the machine refuses changes nothing.
+
+**Where the proofs stop**
+- They end at the machine's answer. The wording of a reply is only tested, including its letters and
+  its row numbers.
+- That a form has the rows and columns that were written is only tested. So is the rest of parsing a
+  line, such as which of two grids is on top, and that a valid request is carried out and answered.
+- Which `ERR` word a refusal gets is only tested.
+- They take the timing marks as they find them. NOTES.md says when a lost mark and a stray one can
+  pass for a good track.
+- They rely on the library to run each step alone and keep its result. Callers that act at once are
+  tested, and so are the time limits, the longest line and the closing of an HTTP connection. TLS and
+  STUN aren't.
+- They don't rule out a panic. Indexes and sums that the compiler can't prove safe are checked at run
+  time, and a panic in a request ends only that connection.
+
+The tests include generated sheets and forms, and a plain model of the paper path. The scripts in
+test/ run the built server with a full hopper of the largest sheets, and with too little memory.
 
 ## The code
 In src/, `grid` and `form` are the inputs. `timing`, `bubbles` and `reader` read a sheet, and
