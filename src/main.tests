@@ -100,6 +100,20 @@ test "a sheet that wasn't read with confidence is diverted, even if it's to be s
   })
 }
 
+test "a sheet whose timing marks have run together or worn thin is diverted" with scenarios {
+  (form, sheet) = each(
+    // The answers are A, A, B and C. Ink joins the first two marks, and a stray one follows the
+    // last.
+    ("4:1,2,3", "99000/90000/99000/00000/90900/00000/90090/00000/90000"),
+    // Both bubbles of the first row are marked, but only the top line of its timing mark is left.
+    ("2:1,2", "9900/0990/0990/0000/9090/9090/9090"),
+  )
+  with_server(() => {
+    expect ask("FORM {form}\nLOAD {sheet}") == "OK\nOK sheet=1"
+    expect ask("FEED\nSTACK 1") == "OK sheet=1 status=uneven_timing\nDIVERTED sheet=1 tray=aside"
+  })
+}
+
 test "sheets that are stuck together are fed together, and both are diverted" with scenarios {
   with_server(() => {
     expect ask("FORM 1:1\nLOAD 990 990\nLOAD 990") == "OK\nOK sheet=1 with=2\nOK sheet=3"
