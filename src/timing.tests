@@ -60,3 +60,38 @@ test "a lost mark in the middle of a long track isn't made up for by a stray one
     }
   }
 }
+
+type Marks = Int where 2 <= it <= 6
+type Lines = Int where 1 <= it <= 6
+
+// Ink over some lines of a track, or a scrape that leaves them clean.
+data Damage { is_ink: Bool, start: u8, lines: Lines }
+type Damages = List<Damage> where it.size <= 3
+
+// While one mark is left as it was printed, it shows how much paper a row takes.
+test "no damage to a track joins two rows, or leaves a row less than half of its lines" (
+  marks: Marks,
+  thickness: Lines,
+  gap: Lines,
+  damages: Damages,
+) {
+  step = thickness + gap
+  printed = List.filled_by(marks, at => (at * step, at * step + thickness - 1))
+  var track = ("9".repeat(thickness) + "0".repeat(gap)).repeat(marks).into_bytes()
+  for damage in damages {
+    start = Int(damage.start) % track.size
+    for y in start..min(start + damage.lines, track.size) {
+      track[y] = if damage.is_ink { '9' } else { '0' }
+    }
+  }
+
+  // Any count may be the form's, since other damage can make up for a mark that's gone.
+  for expected in 1..=marks + damages.size {
+    found = rows(track.utf8_lossy(), expected) catch _ { continue }
+    if not found.any(row => printed.has(row)) { continue }
+    for (first, last) in found {
+      expect printed.count(((top, bottom)) => first <= top and bottom <= last) <= 1
+      expect 2 * (last - first + 1) >= thickness
+    }
+  }
+}
