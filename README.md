@@ -84,7 +84,7 @@ is there a reply to a line that's never finished, which isn't run.
 | `both_edges` | | Both edges have a cell of 4 or more, so either end could be the top |
 | `smudged_timing` | | The timing track has a cell of 4 or 5 |
 | `timing_count` | `expected=… found=…` | The count of timing marks isn't the form's |
-| `uneven_timing` | | One step between the marks' centers is at least twice another |
+| `uneven_timing` | | One step between the marks' centers is at least twice another, or one mark is more than twice as thick as another |
 | `too_narrow` | | The form has a bubble on or beyond the sheet's last column |
 
 A refused request changes nothing, and gets `ERR` and one word: `bad_arguments`, `bad_grid`,

@@ -4,5 +4,5 @@ pub type Fault =
   | both_edges      // Both edges have ink, so either end could be the top.
   | smudged_timing  // A cell of the timing track is neither faint nor dark.
   | timing_count(expected: Size, found: Size)
-  | uneven_timing  // One step between timing marks is at least twice another.
+  | uneven_timing  // The timing marks are too unlike, in their spacing or in their thickness.
   | too_narrow     // The form has bubbles on or beyond the sheet's far edge.

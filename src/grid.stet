@@ -20,6 +20,8 @@ pub data Grid { width: Int, lines: List<List<Darkness>> }
 // A run of lines or columns, from `start` up to but not including `end`.
 pub data Span { start: Size, end: Size } where start < end
 
+pub fn Span.size(self) -> Int { @end - @start }
+
 pub fn Grid.left_edge(self) -> List<Darkness> {
   claim result.size == @lines.size and every y, cell in result { cell == @lines[y][0] }
 

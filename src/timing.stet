@@ -27,8 +27,18 @@ pub spec fn is_smudged(track: [Darkness]) -> Bool {
   any cell in track { cell == 4 or cell == 5 }
 }
 
-// For claims: one step between the centers of neighboring marks is at least twice another.
-pub spec fn is_uneven(marks: [Span]) -> Bool {
+// For claims: the marks are too unlike, in their spacing or in their thickness.
+pub spec fn is_uneven(marks: [Span]) -> Bool { has_doubled_step(marks) or has_odd_thickness(marks) }
+
+// One mark is more than twice as thick as another.
+spec fn has_odd_thickness(marks: [Span]) -> Bool {
+  any thick in marks {
+    any thin in marks { thick.end - thick.start > 2 * (thin.end - thin.start) }
+  }
+}
+
+// One step between the centers of neighboring marks is at least twice another.
+spec fn has_doubled_step(marks: [Span]) -> Bool {
   steps = steps_between(marks)
   any long in steps {
     any short in steps { long >= 2 * short }
@@ -60,7 +70,7 @@ pub fn find_rows(track: [Darkness], expected: Size) -> List<Span> {
   if track.any(cell => max_faint < cell < min_dark) { fail Fault.smudged_timing }
   marks = dark_runs(track)
   if marks.size != expected { fail Fault.timing_count(expected, marks.size) }
-  if not is_evenly_spaced(marks) { fail Fault.uneven_timing }
+  if not (is_evenly_spaced(marks) and is_evenly_thick(marks)) { fail Fault.uneven_timing }
   marks
 }
 
@@ -90,7 +100,7 @@ pub fn dark_runs(track: [Darkness]) -> List<Span> {
 // A sheet that has lost one mark and gained a stray one has the right count, but its answers would
 // be read into the wrong rows. The lost mark doubles a step, or the stray one halves another.
 fn is_evenly_spaced(marks: [Span]) -> Bool {
-  claim result == not is_uneven(marks)
+  claim result == not has_doubled_step(marks)
 
   doubled_centers = marks.map(mark => mark.start + mark.end)
   var steps = List<Int>()
@@ -98,4 +108,14 @@ fn is_evenly_spaced(marks: [Span]) -> Bool {
   prove steps == steps_between(marks)
   shortest = steps.min() else return true
   steps.all(step => step < 2 * shortest)
+}
+
+// Two marks that have run together would be read as one row, and a mark that has worn thin would
+// hide most of its bubbles. Exactly twice as thick is allowed, since a mark of a line and a half
+// covers one line or two.
+fn is_evenly_thick(marks: [Span]) -> Bool {
+  claim result == not has_odd_thickness(marks)
+
+  thinnest = marks.min_by(mark => mark.size()) else return true
+  marks.all(mark => mark.size() <= 2 * thinnest.size())
 }

@@ -4,7 +4,7 @@ fn rows(track: Str, expected: Size) -> List<(Int, Int)> {
   find_rows(cells, expected).map(row => (row.start, row.end - 1))
 }
 
-test "each run of dark cells is a row, wherever it lies and however thick it is" {
+test "each run of dark cells is a row, wherever it lies" {
   expect rows("90909", 3) == [(0, 0), (2, 2), (4, 4)]
   expect rows("0000699309901780", 3) == [(4, 6), (9, 10), (13, 14)]
   expect rows("9", 1) == [(0, 0)]
@@ -29,6 +29,11 @@ test "a lost mark and a stray one don't cancel out" {
 
 test "paper that slips a little is still read" {
   expect rows("9090090", 3) == [(0, 0), (2, 2), (5, 5)]
+}
+
+test "a mark may be twice as thick as another, but no more" {
+  expect rows(each("9900090", "9999000099"), 2).size == 2
+  expect rows(each("9990090", "9009990", "99999000099"), 2) fails :uneven_timing
 }
 
 test "a smudge is found on any line of the longest track" {
