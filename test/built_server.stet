@@ -26,6 +26,9 @@ pub fn check(socket: net.Conn, request: Str, expected: Str) {
   }
 }
 
+// 64 by 256, with one row.
+pub fn large_sheet() -> Text { "99{"0".repeat(62)}{"/{"0".repeat(64)}".repeat(255)}" }
+
 pub fn stop(take server: exec.Child) {
   // On Windows, :term is a kill.
   stopped = exec.stop(server, :term, 10s)

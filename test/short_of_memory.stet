@@ -3,14 +3,11 @@
 import exec
 import net
 import settings
-import ./built_server { ask, check }
+import ./built_server { ask, check, large_sheet }
 
 // 64 MB is enough for neither this many large sheets nor this many callers.
 const too_many_sheets = 10_000
 const too_many_callers = 200
-
-// 64 by 256, with one row.
-fn large_sheet() -> Text { "99{"0".repeat(62)}{"/{"0".repeat(64)}".repeat(255)}" }
 
 // Repeats a load until it's refused, and returns how many sheets the machine then has.
 fn load_until_full(socket: net.Conn, grids: [Text], already_loaded: Int) -> Int {
