@@ -1,11 +1,23 @@
-// Fills the built server's memory with a mix of small and large sheets. A small sheet frees next to
-// nothing as it leaves the hopper, yet needs room in a tray.
+// Fills the built server's memory with mixes of small and large sheets. Whatever it has taken, it
+// has to be able to move to a tray. A small sheet frees next to nothing as it leaves the hopper,
+// yet needs room there.
 import exec
 import net
 import settings
 import ./built_server { ask, check, large_sheet }
 
-const small_sheets = 16_500
+const memory_limits: List<Setting> = ["16M", "24M"]  // No server can be given less than 16 MB.
+
+// The small sheets that are bound for each tray. A table's room doubles as it grows, so these are
+// mostly just past a power of two.
+data Mix { accepted: Size, aside: Size }
+
+const mixes: List<Mix> = [
+  Mix { accepted: 0, aside: 16_500 },
+  Mix { accepted: 19_000, aside: 0 },
+  Mix { accepted: 8_300, aside: 8_300 },
+  Mix { accepted: 16_400, aside: 2_100 },
+]
 
 // Returns how many sheets were taken.
 fn fill_memory(socket: net.Conn) -> Int {
@@ -19,18 +31,39 @@ fn fill_memory(socket: net.Conn) -> Int {
   }
 }
 
-fn main() {
-  port = settings.port("PORT") else panic("PORT isn't set")
-  server = built_server.start(port, [exec.EnvVar { name: "STET_MEMORY", value: "16M" }])
-  socket = net.connect("127.0.0.1", port)
-  check(socket, "FORM 1:1", "OK")
-  for id in 1..=small_sheets { check(socket, "LOAD 550", "OK sheet={id}") }
-  if fill_memory(socket) == 0 { panic("no large sheet was taken") }
+fn stack_clear(socket: net.Conn, id: Int) {
+  check(socket, "FEED", "OK sheet={id} status=clear orientation=upright answers=A erasures=none")
+  check(socket, "STACK {id}", "OK sheet={id} tray=accepted")
+}
 
-  for id in 1..=small_sheets {
+fn run_batch(port: net.Port, memory: Setting, mix: Mix) {
+  server = built_server.start(port, [exec.EnvVar { name: "STET_MEMORY", value: memory }])
+  socket = net.connect("127.0.0.1", port)
+  small = mix.accepted + mix.aside
+  check(socket, "FORM 1:1", "OK")
+  for id in 1..=small {
+    check(socket, if id <= mix.accepted { "LOAD 990" } else { "LOAD 550" }, "OK sheet={id}")
+  }
+
+  var loaded = small + fill_memory(socket)
+  if loaded < small + 100 { panic("only {loaded} sheets were taken") }
+
+  for id in 1..=mix.accepted { stack_clear(socket, id) }
+  for id in mix.accepted + 1..=small {
     check(socket, "FEED", "OK sheet={id} status=smudged_timing")
     check(socket, "STACK {id}", "DIVERTED sheet={id} tray=aside")
   }
 
+  loaded += fill_memory(socket)
+  for id in small + 1..=loaded { stack_clear(socket, id) }
+  trays = "accepted={loaded - mix.aside} aside={mix.aside}"
+  check(socket, "COUNT", "OK loaded={loaded} hopper=0 path=0 {trays}")
   built_server.stop(server)
+}
+
+fn main() {
+  port = settings.port("PORT") else panic("PORT isn't set")
+  for memory in memory_limits {
+    for mix in mixes { run_batch(port, memory, mix) }
+  }
 }
