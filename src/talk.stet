@@ -10,6 +10,7 @@ import ./refusal { Refusal }
 import ./reply
 
 const max_line_size = 65_536
+const memory_for_trays = 2 << 20  // With 20,000 sheets in them.
 
 pub const options: listener.Options = listener.Options {
   idle_timeout: 5m,
@@ -81,8 +82,9 @@ fn respond(request: Request) -> Text {
   }
 }
 
+// A load has to leave room for the trays, or a sheet that was taken could jam in the path.
 fn check_memory() {
-  if not config.has_memory_for_growth() { fail Refusal.full }
+  if not config.has_memory_for_growth(memory_for_trays) { fail Refusal.full }
 }
 
 // The listener calls this whenever a connection ends, unless handle_connection returned normally.
