@@ -1,11 +1,13 @@
-// Fills the built server's memory with mixes of small and large sheets. Whatever it has taken, it
-// has to be able to move to a tray. A small sheet frees next to nothing as it leaves the hopper,
-// yet needs room there.
+// Fills the built server's memory with mixes of small and large sheets. It has to be able to move
+// every sheet that it took to a tray, and to list it there. A small sheet frees next to nothing as
+// it leaves the hopper, yet needs room for both.
 import exec
 import net
 import settings
+import tasks
 import ./built_server { ask, check, large_sheet }
 
+const callers = 6                                    // 16 MB has room for 8 connections.
 const memory_limits: List<Setting> = ["16M", "24M"]  // No server can be given less than 16 MB.
 
 // The small sheets that are bound for each tray. A table's room doubles as it grows, so these are
@@ -36,6 +38,21 @@ fn stack_clear(socket: net.Conn, id: Int) {
   check(socket, "STACK {id}", "OK sheet={id} tray=accepted")
 }
 
+fn listing(first_id: Int, sheets: Size, status: Str) -> Text {
+  "OK{List.filled_by(sheets, at => " {first_id + at}={status}").join("")}"
+}
+
+// Several callers list both trays at once.
+fn check_trays(port: net.Port, mix: Mix) {
+  accepted = listing(1, mix.accepted, "clear")
+  aside = listing(mix.accepted + 1, mix.aside, "smudged_timing")
+  _ = tasks.map_index(callers, _ => {
+    socket = net.connect("127.0.0.1", port)
+    check(socket, "TRAY accepted", accepted)
+    check(socket, "TRAY aside", aside)
+  })
+}
+
 fn run_batch(port: net.Port, memory: Setting, mix: Mix) {
   server = built_server.start(port, [exec.EnvVar { name: "STET_MEMORY", value: memory }])
   socket = net.connect("127.0.0.1", port)
@@ -55,6 +72,7 @@ fn run_batch(port: net.Port, memory: Setting, mix: Mix) {
   }
 
   loaded += fill_memory(socket)
+  check_trays(port, mix)
   for id in small + 1..=loaded { stack_clear(socket, id) }
   trays = "accepted={loaded - mix.aside} aside={mix.aside}"
   check(socket, "COUNT", "OK loaded={loaded} hopper=0 path=0 {trays}")
