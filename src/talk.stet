@@ -10,7 +10,8 @@ import ./refusal { Refusal }
 import ./reply
 
 const max_line_size = 65_536
-const memory_for_trays = 2 << 20  // With 20,000 sheets in them.
+const memory_for_trays = 2 << 20    // With 20,000 sheets in them.
+const memory_for_listing = 2 << 20  // To build the reply to TRAY, for a tray of 20,000.
 
 pub const options: listener.Options = listener.Options {
   idle_timeout: 5m,
@@ -27,7 +28,11 @@ pub fn handle_connection(edit connection: listener.Connection) {
   loop {
     connection.mark_idle()  // A shutdown doesn't wait for a connection that is between requests.
     line = connection.read_line(max_line_size)
-    response = respond(protocol.parse(line)) catch reason {
+    response = {
+      request = protocol.parse(line)
+      if request is :tray(_) { connection.reserve_memory(memory_for_listing) }
+      respond(request)
+    } catch Refusal(reason) {
       // The caller may be speaking another protocol, so its later lines mustn't run as commands.
       if reason is :unknown_command { return connection.send("ERR {reason.name}\n") }
       "ERR {reason.name}"
@@ -82,9 +87,9 @@ fn respond(request: Request) -> Text {
   }
 }
 
-// A load has to leave room for the trays, or a sheet that was taken could jam in the path.
+// A load has to leave room to move every sheet to a tray, and then to list that tray.
 fn check_memory() {
-  if not config.has_memory_for_growth(memory_for_trays) { fail Refusal.full }
+  if not config.has_memory_for_growth(memory_for_trays + memory_for_listing) { fail Refusal.full }
 }
 
 // The listener calls this whenever a connection ends, unless handle_connection returned normally.
