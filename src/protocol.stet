@@ -29,6 +29,20 @@ pub fn parse(line: [u8]) -> Request {
   // Only RESET empties the machine.
   claim if succeeds and result is :reset { line.word_list() is ["RESET"] }
 
+  // A form or a sheet comes from all that was written for it, and only FEED feeds.
+  claim if succeeds and line.utf8() is some(whole) {
+    written = whole.words().list()
+    match result {
+      :set_form(parsed) => written is ["FORM", ..] and form.parse(written[1..]) == parsed
+      :load(sheet) => written is ["LOAD", only] and grid.parse(only) == sheet
+      :load_stuck(top, bottom) => written is ["LOAD", first, second]
+        and grid.parse(first) == top
+        and grid.parse(second) == bottom
+      :feed => written is ["FEED"]
+      :path | :eject(_, _) | :tray(_) | :count | :reset => true
+    }
+  }
+
   text = line.utf8() else fail Refusal.unknown_command
   words = text.words().list()
   match words {

@@ -23,7 +23,15 @@ pub const options: listener.Options = listener.Options {
 }
 
 pub fn handle_connection(edit connection: listener.Connection) {
+  // What's run is the whole of the line that was just read, and it's run once.
+  claim before protocol.parse(text) {
+    last listener.Connection.read_line returned line and line == text
+  }
+
   claim before respond(request) { last protocol.parse returned parsed and parsed == request }
+  claim before respond(_) {
+    after respond(_) returned _ { listener.Connection.read_line returned _ }
+  }
 
   loop {
     connection.mark_idle()  // A shutdown doesn't wait for a connection that is between requests.
@@ -54,8 +62,20 @@ fn respond(request: Request) -> Text {
   claim before Machine.eject(_, id, wanted) { request == :eject(id, wanted) }
   claim before Machine.reset(_) { request is :reset }
 
-  // A pair is refused, or is loaded as a pair.
-  claim if succeeds and request is :load_stuck(_, _) { Machine.load_stuck returned _ }
+  // A request is refused, or is carried out. So a pair is never loaded as two single sheets.
+  claim if succeeds {
+    match request {
+      :set_form(_) => Machine.set_form returned _
+      :load(_) => Machine.load returned _
+      :load_stuck(_, _) => Machine.load_stuck returned _
+      :feed => Machine.feed returned _
+      :path => Machine.waiting returned _
+      :eject(_, _) => Machine.eject returned _
+      :tray(tray) => Machine.contents(tray: tray) returned _
+      :count => Machine.counts returned _
+      :reset => Machine.reset returned _
+    }
+  }
 
   match request {
     :set_form(form) => {
