@@ -232,6 +232,25 @@ test "a connection that begins as HTTP is closed with no reply, and its body isn
   })
 }
 
+test "a connection that begins as TLS or STUN is closed with no reply" with scenarios {
+  tls_hello: List<u8> = [0x16, 3, 1, 2, 0, 1, 0, 1, 0xfc, 3, 3]
+  stun_request: List<u8> = [0, 1, 0, 0, 0x21, 0x12, 0xa4, 0x42]
+  opening = each(tls_hello, stun_request)
+  with_server(() => {
+    expect ask("LOAD 9090") == "OK sheet=1"
+    reply = write_bytes("browser", concat([opening, "\nRESET\nCOUNT\n"]), 1s)
+    expect reply.bytes().is_empty() and reply.is_closed()
+    expect ask("COUNT") == "OK loaded=1 hopper=1 path=0 accepted=0 aside=0"
+  })
+}
+
+test "a line that isn't UTF-8 is an unknown command, however it begins" with scenarios {
+  with_server(() => {
+    reply = write_bytes("ann", concat(["LOAD 9", [0xff], "0\n"]), 1s)
+    expect reply.bytes() == "ERR unknown_command\n" and reply.is_closed()
+  })
+}
+
 // It might have been the start of "STACK 12".
 test "a line that's cut off isn't run" with scenarios {
   with_server(() => {
