@@ -1,6 +1,22 @@
 # Notes
 
 ## Open questions
+- **Should dark ink in a bubble's columns, but outside every row, divert a sheet?** It's ignored, so
+  that a heading or a pencil mark that spills over does no harm. But some damage leaves a track that
+  looks sound, and the sheet is then `clear`, and can be accepted, with wrong answers:
+  - The first or last mark is lost, and there's a stray one at the other end. Under `FORM 3:1,2,3`,
+    `09000/00000/90900/00000/90090/00000/90000` was filled in as A,B,C and reads as `B,C,-`. It's
+    also just what a sound sheet with a heading looks like.
+  - A stray mark is close to where a lost one was, so that row is read from the wrong lines. On a
+    form of one or two rows there are no steps to compare, so the stray one can be anywhere.
+  - A mark loses up to half of its lines, or all the marks wear alike. Under `FORM 2:1,2`,
+    `9900/0990/0000/9090/9090` has ink in both bubbles of its first row, and reads as `A,B`.
+
+  Diverting on such ink would catch these unless the row that's missed is blank, but would also
+  divert sheets with headings or spills. Or FORM could give each row's lines, to check the marks by.
+- **May a form's rows be unevenly spaced, or of very different heights?** FORM gives no lines, so a
+  wide gap between two sections looks like a lost mark, and a tall row like two marks run together.
+  We take the safer reading, and such a sheet is always diverted as `uneven_timing`.
 - **May a sheet with an ambiguous row be accepted?** The spec bars only double feeds and wrong
   counts of timing marks by name, but it also diverts any sheet that can't be read with confidence.
   We take the safer reading: such a sheet is diverted too.
@@ -25,12 +41,13 @@
 - Ink outside the bubbles and the two edge columns is ignored, even just above or below a row.
 - A sheet with several faults gets the first in README.md's table of statuses.
 - A sheet with clean edges has 0 timing marks.
-- A lost timing mark and a stray one are caught only by uneven spacing. If no step is then twice
-  another, the sheet is read by the marks that it has. That happens when the first is lost and a stray
-  one follows the last, when the stray one is close to where the lost one was, and on any form of one
-  or two rows.
 - A sheet stays in the path when its caller disconnects, and keeps its reading if the form changes.
   Any caller may move it.
 - Sheet numbers start at 1 when the server starts, and a reset doesn't reuse them.
-- Commands are in upper case. A line may end in LF or CR LF, and a blank one is an unknown command.
+- Commands are in upper case. A line may end in LF or CR LF, and one that's blank or isn't UTF-8 is an
+  unknown command.
 - A connection is closed after 5 minutes of silence, or if a request takes over 30 seconds to arrive.
+- Loads leave 4 MB of the usable memory for the trays and their listings. The measure isn't exact, so
+  a load may be taken just after another got `ERR full`.
+- When memory is short, callers take turns at TRAY. One that waits too long gets `ERR overloaded`, and
+  one that stops reading a long listing is cut off within seconds.

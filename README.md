@@ -93,13 +93,16 @@ sheet in the path) or `full` (20,000 sheets have been loaded since the last rese
 short). After `unknown_command`, `line_too_long` (over 64 KiB) or `overloaded`, the server closes
 the connection. A hopper full of the largest sheets takes about 450 MB.
 
+A caller may send requests ahead of their replies, but has to keep reading as it sends. The server
+stops reading while its replies are backed up, and cuts the caller off after 60 seconds of that.
+
 ## What's proved
 **Reading a sheet**
 - A grid is taken exactly when it's a rectangle of digits within the limits, and its cells are those
   digits. A form that's taken keeps its limits, and its bubbles don't overlap.
 - A sheet gets the first fault that it has, from `both_edges` to `too_narrow` in the table above, and
   its rows are read exactly when it has none. So one with a smudged or uneven timing track or the
-  wrong count of marks is never read, and a well-printed one always is.
+  wrong count of marks is never read.
 - Each bubble is judged from the cells where its columns cross its row's timing mark, with each cell
   counted once.
 - A row has an answer exactly when one bubble is a mark and no other has a cell above 3, and is
@@ -119,23 +122,29 @@ the connection. A hopper full of the largest sheets takes about 450 MB.
   that dragged it. Only RESET takes sheets away, and no number is used twice.
 - A request reads or changes the machine in one step at most, and nothing else changes it. A command
   that the machine refuses changes nothing.
+- A line is parsed whole, and isn't run again once it has succeeded. A request that isn't refused is
+  carried out. Only a FEED line feeds, and a LOAD or FORM line is parsed from all of its arguments,
+  in order.
 
 **Where the proofs stop**
 - They end at the machine's answer. The wording of a reply is only tested, including its letters and
   its row numbers.
 - That a form has the rows and columns that were written is only tested. So is the rest of parsing a
-  line, such as which of two grids is on top, and that a valid request is carried out and answered.
+  line, that a valid one is taken and answered, and that a LOAD adds its sheets just once.
 - Which `ERR` word a refusal gets is only tested.
-- They take the timing marks as they find them. NOTES.md says when a lost mark and a stray one can
-  pass for a good track.
+- They take the timing marks as they find them. Some damage passes for a good track, and the sheet is
+  then accepted with wrong answers: see the first question in NOTES.md.
 - They rely on the library to run each step alone and keep its result. Callers that act at once are
-  tested, and so are the time limits, the longest line and the closing of an HTTP connection. TLS and
-  STUN aren't.
+  tested, and so are the time limits, the longest line and the closing of HTTP, TLS and STUN
+  connections. The 60 seconds for a caller that doesn't read are the library's, and have no test here.
+- They say nothing of memory. That a sheet which was taken can still be stacked and listed when
+  memory is short is only tested.
 - They don't rule out a panic. Indexes and sums that the compiler can't prove safe are checked at run
   time, and a panic in a request ends only that connection.
 
-The tests include generated sheets and forms, and a plain model of the paper path. The scripts in
-test/ run the built server with a full hopper of the largest sheets, and with too little memory.
+The tests include generated sheets, forms and damaged tracks, and a plain model of the paper path.
+The scripts in test/ run the built server with a full hopper of the largest sheets, and with too
+little memory for large sheets or for a mix of sizes.
 
 ## The code
 In src/, `grid` and `form` are the inputs. `timing`, `bubbles` and `reader` read a sheet, and
