@@ -114,6 +114,26 @@ test "a sheet whose timing marks have run together or worn thin is diverted" wit
   })
 }
 
+test "a sheet whose pencil marks lie outside its rows is diverted" with scenarios {
+  (form, sheet, line) = each(
+    // The answers are A, B and C. The first timing mark is lost, and there's a speck at the foot.
+    ("3:1,2,3", "09000/00000/90900/00000/90090/00000/90000", 0),
+    // The same sheet, upside down.
+    ("3:1,2,3", "00009/00000/09009/00000/00909/00000/00090", 0),
+    // Both bubbles of the first row have ink, but its timing mark has lost a line.
+    ("2:1,2", "9900/0990/0000/9090/9090", 1),
+    // The timing marks are printed one line too high.
+    ("2:1,2", "9000/0900/0000/9000/0090", 1),
+  )
+  with_server(() => {
+    expect ask("FORM {form}\nLOAD {sheet}") == "OK\nOK sheet=1"
+    expect ask("FEED") == "OK sheet=1 status=stray_ink line={line}"
+    expect ask("PATH") == "OK sheet=1 status=stray_ink line={line}"
+    expect ask("STACK 1") == "DIVERTED sheet=1 tray=aside"
+    expect ask("TRAY accepted\nTRAY aside") == "OK\nOK 1=stray_ink"
+  })
+}
+
 test "sheets that are stuck together are fed together, and both are diverted" with scenarios {
   with_server(() => {
     expect ask("FORM 1:1\nLOAD 990 990\nLOAD 990") == "OK\nOK sheet=1 with=2\nOK sheet=3"
