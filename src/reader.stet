@@ -3,6 +3,7 @@ import ./bubbles { Row }
 import ./fault { Fault }
 import ./form { Form }
 import ./grid { Darkness, Grid, max_faint }
+import ./stray
 import ./timing
 
 pub type Orientation = upright | upside_down
@@ -104,6 +105,12 @@ fn read_upright(form: Form, sheet: Grid) -> List<Row> {
       patches = form.rows[at].map(columns => sheet.patch(marks[at], columns))
       bubbles.is_right_answer(row.answer, patches) and row.erasures == bubbles.erasures_in(patches)
     }
+  }
+
+  // A sheet with stray ink isn't read.
+  claim if succeeds {
+    marks = timing.dark_runs(sheet.left_edge())
+    every y in 0..sheet.lines.size { not stray.has_stray_ink(form, sheet, marks, y) }
   }
 
   marks = timing.find_rows(sheet.left_edge(), form.rows.size)
