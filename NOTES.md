@@ -1,19 +1,6 @@
 # Notes
 
 ## Open questions
-- **Should dark ink in a bubble's columns, but outside every row, divert a sheet?** It's ignored, so
-  that a heading or a pencil mark that spills over does no harm. But some damage leaves a track that
-  looks sound, and the sheet is then `clear`, and can be accepted, with wrong answers:
-  - The first or last mark is lost, and there's a stray one at the other end. Under `FORM 3:1,2,3`,
-    `09000/00000/90900/00000/90090/00000/90000` was filled in as A,B,C and reads as `B,C,-`. It's
-    also just what a sound sheet with a heading looks like.
-  - A stray mark is close to where a lost one was, so that row is read from the wrong lines. On a
-    form of one or two rows there are no steps to compare, so the stray one can be anywhere.
-  - A mark loses up to half of its lines, or all the marks wear alike. Under `FORM 2:1,2`,
-    `9900/0990/0000/9090/9090` has ink in both bubbles of its first row, and reads as `A,B`.
-
-  Diverting on such ink would catch these unless the row that's missed is blank, but would also
-  divert sheets with headings or spills. Or FORM could give each row's lines, to check the marks by.
 - **May a form's rows be unevenly spaced, or of very different heights?** FORM gives no lines, so a
   wide gap between two sections looks like a lost mark, and a tall row like two marks run together.
   We take the safer reading, and such a sheet is always diverted as `uneven_timing`.
@@ -28,18 +15,22 @@
 
 ## Rules that must always hold
 1. No answer is guessed. A row with two marks, or with a mark that might be an erasure, is reported
-   as ambiguous.
+   as ambiguous, unless its sheet has a fault and gets no answers at all.
 2. An erasure is never taken for an answer, and doesn't spoil the real mark beside it.
 3. A double feed, a sheet with the wrong count of timing marks, or any other sheet that wasn't read
    with confidence never reaches the accepted stack.
 4. No sheet is lost or counted twice. Those in the hopper, the path and the trays total those loaded.
-5. A sheet gives the same answers whichever way up it's fed.
+5. A sheet gets the same answers, status and line of stray ink whichever way up it's fed.
 6. A sheet only goes to a tray when a command names it, so nobody stacks a sheet by a command that
    was meant for another.
+7. A sheet with stray ink never reaches the accepted stack.
+8. Ink outside the rows that isn't stray doesn't change a reading, so a spill of one line never
+   diverts a sheet. The two edge columns have their own rules.
 
 ## Other rules
-- Ink outside the bubbles and the two edge columns is ignored, even just above or below a row.
-- A sheet with several faults gets the first in README.md's table of statuses.
+- A spill counts as 0 for the bubbles of both rows beside its line, and not only for its own.
+- A sheet with several faults gets the first in README.md's table of statuses. Any fault, including
+  stray ink, comes before an ambiguous row.
 - A sheet with clean edges has 0 timing marks.
 - A sheet stays in the path when its caller disconnects, and keeps its reading if the form changes.
   Any caller may move it.

@@ -57,6 +57,20 @@ left to right in columns 1 to 62, and don't overlap.
 A row with one mark and no doubtful bubble has that mark's letter as its answer. One with neither is
 blank, `-`. Any other row is ambiguous, `?`. Erasures are listed by row and letter, as in `1B,7A`.
 
+**Stray ink** may be an answer that a damaged timing track has missed, so it diverts the sheet. After
+any half turn, each line that's in no row is checked:
+1. Pencil may spill by one line. If a bubble is a mark or is doubtful, the cells in its columns on the
+   lines just above and just below its row count as 0 here. There's no spill from an erasure or a
+   clean bubble, and a spill never counts toward a bubble's own darkness.
+2. Take each bubble of the nearest row above the line, and of the nearest row below it. If the line's
+   cells in that bubble's columns average 6 or more, the line has stray ink.
+
+Fainter ink, and ink in other columns, is ignored. The rule has two limits:
+- A dark heading across the bubbles' columns diverts a sheet, so print it in faint ink or elsewhere.
+- A damaged track can still pass if the lines that it misses have no stray ink, and the answers may
+  then be wrong. If a blank first row loses its mark, and there's a speck one step below the last
+  row, every answer is read one row too early.
+
 ## Commands
 A request is one line, and so is its reply. But a connection that begins as HTTP, TLS or STUN does,
 such as with `GET / HTTP/1.1`, is closed with no reply, so that a web page can't send commands. Nor
@@ -86,6 +100,7 @@ is there a reply to a line that's never finished, which isn't run.
 | `timing_count` | `expected=… found=…` | The count of timing marks isn't the form's |
 | `uneven_timing` | | One step between the marks' centers is at least twice another, or one mark is more than twice as thick as another |
 | `too_narrow` | | The form has a bubble on or beyond the sheet's last column |
+| `stray_ink` | `line=L` | Line L is the first with stray ink, counting from 0 at the top of the upright sheet |
 
 A refused request changes nothing, and gets `ERR` and one word: `bad_arguments`, `bad_grid`,
 `bad_form`, `no_form`, `hopper_empty`, `path_occupied`, `path_empty`, `wrong_sheet` (N isn't the
@@ -100,15 +115,18 @@ stops reading while its replies are backed up, and cuts the caller off after 60 
 **Reading a sheet**
 - A grid is taken exactly when it's a rectangle of digits within the limits, and its cells are those
   digits. A form that's taken keeps its limits, and its bubbles don't overlap.
-- A sheet gets the first fault that it has, from `both_edges` to `too_narrow` in the table above, and
+- A sheet gets the first fault that it has, from `both_edges` to `stray_ink` in the table above, and
   its rows are read exactly when it has none. So one with a smudged or uneven timing track or the
   wrong count of marks is never read.
+- A sheet with stray ink is never read, so it's never accepted. If that's its only fault, it's
+  reported with the first such line. That line is in no row and has a dark cell that isn't a spill,
+  so spills and faint ink alone never divert a sheet.
 - Each bubble is judged from the cells where its columns cross its row's timing mark, with each cell
   counted once.
 - A row has an answer exactly when one bubble is a mark and no other has a cell above 3, and is
   blank exactly when none has. Every other row is ambiguous. So an erasure is never the answer, and
   never spoils one. A row lists all of its erasures, and nothing else.
-- A sheet gives the same rows, or the same fault, whichever way up it's fed.
+- A sheet gives the same rows, or the same fault and line, whichever way up it's fed.
 
 **Moving it**
 - A sheet is accepted exactly when it's to be stacked and its rows were read with none ambiguous.
@@ -132,8 +150,8 @@ stops reading while its replies are backed up, and cuts the caller off after 60 
 - That a form has the rows and columns that were written is only tested. So is the rest of parsing a
   line, that a valid one is taken and answered, and that a LOAD adds its sheets just once.
 - Which `ERR` word a refusal gets is only tested.
-- They take the timing marks as they find them. Some damage passes for a good track, and the sheet is
-  then accepted with wrong answers: see the first question in NOTES.md.
+- They take the timing marks as they find them. Damage that passes for a good track and leaves no
+  stray ink can still get a sheet accepted with wrong answers.
 - They rely on the library to run each step alone and keep its result. Callers that act at once are
   tested, and so are the time limits, the longest line and the closing of HTTP, TLS and STUN
   connections. The 60 seconds for a caller that doesn't read are the library's, and have no test here.
@@ -142,10 +160,10 @@ stops reading while its replies are backed up, and cuts the caller off after 60 
 - They don't rule out a panic. Indexes and sums that the compiler can't prove safe are checked at run
   time, and a panic in a request ends only that connection.
 
-The tests include generated sheets, forms and damaged tracks, and a plain model of the paper path.
-The scripts in test/ run the built server with a full hopper of the largest sheets, and with too
-little memory for large sheets or for a mix of sizes.
+The tests include generated sheets, forms and damaged tracks, and plain models of stray ink and of
+the paper path. The scripts in test/ run the built server with a full hopper of the largest sheets,
+and with too little memory for large sheets or for a mix of sizes.
 
 ## The code
-In src/, `grid` and `form` are the inputs. `timing`, `bubbles` and `reader` read a sheet, and
-`machine` moves it. `protocol`, `reply` and `talk` speak to callers.
+In src/, `grid` and `form` are the inputs. `timing`, `bubbles`, `stray` and `reader` read a sheet,
+and `machine` moves it. `protocol`, `reply` and `talk` speak to callers.

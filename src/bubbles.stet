@@ -38,6 +38,13 @@ fn shade_of(bubble: [Darkness]) -> Shade {
   if bubble.sum(cell => Int(cell)) >= min_dark * bubble.size { :marked } else { :doubtful }
 }
 
+// Whether a bubble is a mark or is doubtful.
+pub fn has_pencil(bubble: [Darkness]) -> Bool {
+  claim result == not is_faint(bubble)
+
+  shade_of(bubble) is :marked | :doubtful
+}
+
 fn answer_for(shades: [Shade]) -> Answer {
   var answer = Answer.blank
   for at, shade in shades {

@@ -5,4 +5,5 @@ pub type Fault =
   | smudged_timing  // A cell of the timing track is neither faint nor dark.
   | timing_count(expected: Size, found: Size)
   | uneven_timing  // The timing marks are too unlike, in their spacing or in their thickness.
-  | too_narrow     // The form has bubbles on or beyond the sheet's far edge.
+  | too_narrow  // The form has bubbles on or beyond the sheet's far edge.
+  | stray_ink(line: Size)  // The first line that may hold an answer but is in no row.

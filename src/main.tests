@@ -134,6 +134,38 @@ test "a sheet whose pencil marks lie outside its rows is diverted" with scenario
   })
 }
 
+test "a spill of one line, fainter ink and ink in other columns don't divert a sheet"
+    with scenarios {
+  (form, sheet, answers) = each(
+    ("2:1,2", "0900/9900/0900/0000/9090/0090", "A,B"),
+    // Columns 1 and 2 of line 2 average 5.5, and column 3 is in no bubble.
+    ("2:1-2,4-5", "9990000/0000000/0929000/0000000/9000990", "A,B"),
+    // Neither row beside line 1 has a bubble in column 3.
+    ("1:1 1:2 1:3", "99000/00090/90000/00000/90090", "A,-,A"),
+  )
+  with_server(() => {
+    expect ask("FORM {form}\nLOAD {sheet}") == "OK\nOK sheet=1"
+    expect ask("FEED")
+      == "OK sheet=1 status=clear orientation=upright answers={answers} erasures=none"
+    expect ask("STACK 1") == "OK sheet=1 tray=accepted"
+  })
+}
+
+test "dark ink beside a row is stray unless it's one line from a mark or a doubtful bubble"
+    with scenarios {
+  (form, sheet, report) = each(
+    ("2:1,2", "9900/0900/0900/0000/9090", "stray_ink line=2"),
+    ("2:1,2", "9300/0900/0000/9090", "stray_ink line=1"),
+    ("2:1,2", "9500/0900/0000/9090", "ambiguous orientation=upright answers=?,B erasures=none"),
+    ("2:1-2,4-5", "9990000/0000000/0930000/0000000/9000990", "stray_ink line=2"),
+    ("1:1 1:2 1:3", "99000/00900/90000/00000/90090", "stray_ink line=1"),
+  )
+  with_server(() => {
+    expect ask("FORM {form}\nLOAD {sheet}") == "OK\nOK sheet=1"
+    expect ask("FEED\nSTACK 1") == "OK sheet=1 status={report}\nDIVERTED sheet=1 tray=aside"
+  })
+}
+
 test "sheets that are stuck together are fed together, and both are diverted" with scenarios {
   with_server(() => {
     expect ask("FORM 1:1\nLOAD 990 990\nLOAD 990") == "OK\nOK sheet=1 with=2\nOK sheet=3"

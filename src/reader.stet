@@ -41,18 +41,21 @@ spec fn has_ink_in(sheet: Grid, column: Int) -> Bool {
 // README.md's table of statuses.
 spec fn has_right_status(reading: Reading, form: Form, upright: Grid) -> Bool {
   track = upright.left_edge()
+  marks = timing.dark_runs(track)
   if timing.is_smudged(track) {
     reading is :unreadable(:smudged_timing)
   } else if timing.count_marks(track) != form.rows.size {
     reading is :unreadable(:timing_count(expected, found))
       and expected == form.rows.size
       and found == timing.count_marks(track)
-  } else if timing.is_uneven(timing.dark_runs(track)) {
+  } else if timing.is_uneven(marks) {
     reading is :unreadable(:uneven_timing)
   } else if any row in form.rows {
     any columns in row { columns.end - 1 >= upright.width - 1 }
   } {
     reading is :unreadable(:too_narrow)
+  } else if any y in 0..upright.lines.size { stray.has_stray_ink(form, upright, marks, y) } {
+    reading is :unreadable(:stray_ink(line)) and stray.is_first_line(form, upright, marks, line)
   } else {
     reading is :rows(_, _)
   }
@@ -115,6 +118,7 @@ fn read_upright(form: Form, sheet: Grid) -> List<Row> {
 
   marks = timing.find_rows(sheet.left_edge(), form.rows.size)
   if not form.fits(sheet.width) { fail Fault.too_narrow }
+  if stray.first_line(form, sheet, marks) is some(line) { fail Fault.stray_ink(line) }
   List.filled_by(marks.size, at => {
     bubbles.read_row(form.rows[at].map(columns => sheet.patch(marks[at], columns)))
   })

@@ -14,7 +14,7 @@ fn Reading.answers(self) -> List<Answer> {
 
 test "each row is read on the lines of its timing mark, in the columns of the form" {
   reading = scan("2:2-3,5-6 1:1,4,6", [
-    "00999990",  // Ink that's outside every bubble is ignored.
+    "00559990",  // Fainter ink, ink in another column and a spill are all ignored.
     "90230890",
     "90220770",
     "00000000",
@@ -66,6 +66,30 @@ test "a sheet with several faults gets the first in README.md's table" {
   expect scan("2:1,3", uneven + ["5000"]) == :unreadable(:smudged_timing)
   expect scan("2:1,3", uneven) == :unreadable(:timing_count(2, 3))
   expect scan("3:1,3", uneven) == :unreadable(:uneven_timing)
+}
+
+test "stray ink comes after every other fault, but before an ambiguous row" {
+  sheet: List<Str> = ["9990", "0000", "0900", "0000", "9090"]
+  expect scan("2:1,2", sheet + ["0004"]) == :unreadable(:both_edges)
+  expect scan("2:1,2", sheet + ["5000"]) == :unreadable(:smudged_timing)
+  expect scan("3:1,2", sheet) == :unreadable(:timing_count(3, 2))
+  expect scan("2:1,2", sheet + ["9000", "9000"]) == :unreadable(:uneven_timing)
+  expect scan("2:1,3", sheet) == :unreadable(:too_narrow)
+  expect scan("2:1,2", sheet) == :unreadable(:stray_ink(2))
+}
+
+test "a dark heading across the bubbles' columns is stray ink, and a faint one isn't" {
+  expect scan("1:2-3,5-6", ["00999990", "90230890"]) == :unreadable(:stray_ink(0))
+  expect scan("1:2-3,5-6", ["05555550", "00000000", "90230890"]).answers() == [:choice(1)]
+}
+
+test "a spill doesn't add to its bubble's darkness" {
+  expect scan("1:1,2", ["0900", "9500", "0900"]).answers() == [:ambiguous]
+}
+
+test "a spill from one row isn't stray ink for the other, though their bubbles differ" {
+  expect scan("1:1-2 1:2-3", ["99900", "09990", "90000"]).answers() == [:choice(0), :blank]
+  expect scan("1:2-3 1:1-2", ["90000", "09990", "99900"]).answers() == [:blank, :choice(0)]
 }
 
 test "a sheet with clean edges has no timing marks" {

@@ -19,6 +19,7 @@ pub fn scan(fed: Scan) -> Text {
     :rows(orientation, rows) =>
       " orientation={orientation.name} answers={answers(rows)} erasures={erasures(rows)}"
     :unreadable(:timing_count(expected, found)) => " expected={expected} found={found}"
+    :unreadable(:stray_ink(line)) => " line={line}"
     :unreadable(_) => ""
   }
 
@@ -35,6 +36,7 @@ table status_word(status: Status) -> Str {
   :unreadable(:timing_count(_, _)) => "timing_count"
   :unreadable(:uneven_timing)      => "uneven_timing"
   :unreadable(:too_narrow)         => "too_narrow"
+  :unreadable(:stray_ink(_))       => "stray_ink"
 }
 
 fn answers(rows: [Row]) -> Text { rows.map(row => answer_symbol(row.answer)).join(",") }

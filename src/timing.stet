@@ -99,7 +99,7 @@ pub fn dark_runs(track: [Darkness]) -> List<Span> {
 
 // A sheet that has lost one mark and gained a stray one has the right count, but its answers would
 // be read into the wrong rows. Usually the lost mark doubles a step, or the stray one halves
-// another. NOTES.md has the cases where neither does.
+// another. Where neither does, only stray ink gives the damage away.
 fn is_evenly_spaced(marks: [Span]) -> Bool {
   claim result == not has_doubled_step(marks)
 
