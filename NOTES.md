@@ -1,17 +1,7 @@
 # Notes
 
 ## Open questions
-- **May a form's rows be unevenly spaced, or of very different heights?** FORM gives no lines, so a
-  wide gap between two sections looks like a lost mark, and a tall row like two marks run together.
-  We take the safer reading, and such a sheet is always diverted as `uneven_timing`.
-- **May a sheet with an ambiguous row be accepted?** The spec bars only double feeds and wrong
-  counts of timing marks by name, but it also diverts any sheet that can't be read with confidence.
-  We take the safer reading: such a sheet is diverted too.
-- **When is a sheet diverted?** The spec has the machine both divert sheets and wait for a command.
-  It always waits. If the command is to stack a sheet that it couldn't read, it sets the sheet aside
-  and says so.
-- **Does each caller get a machine?** The spec speaks of one hopper, so all callers share one
-  machine. It asks for neither sign-in nor saved data, so there is none.
+None.
 
 ## Rules that must always hold
 1. No answer is guessed. A row with two marks, or with a mark that might be an erasure, is reported
@@ -28,6 +18,13 @@
    diverts a sheet. The two edge columns have their own rules.
 
 ## Other rules
+- Rows must be evenly spaced and of like height. If one step between timing marks is at least twice
+  another, as at a wide gap between sections, or one mark is more than twice as thick as another, the
+  sheet is diverted as `uneven_timing`.
+- A sheet with an ambiguous row is diverted.
+- The machine always waits for a command. If that's to stack a sheet that it couldn't read, it sets
+  the sheet aside and says so.
+- All callers share one machine. There's no sign-in, and nothing is saved.
 - A spill counts as 0 for the bubbles of both rows beside its line, and not only for its own.
 - A sheet with several faults gets the first in README.md's table of statuses. Any fault, including
   stray ink, comes before an ambiguous row.
