@@ -56,6 +56,26 @@ fn stack_every_sheet(socket: net.Conn) {
   check(socket, "COUNT", "OK loaded={sheets} hopper=0 path=0 accepted={sheets} aside=0")
 }
 
+// The most work for the rule on stray ink: every bubble is a mark and spills into the gaps beside
+// it, and only the last line may have stray ink.
+fn feed_spilled_sheets(socket: net.Conn, first_id: Int) {
+  ink = "{"9".repeat(52)}{"0".repeat(11)}"
+  above_last_row = "9{ink}/0{ink}/".repeat(rows - 1)
+  check(socket, "FORM {largest_form()}", "OK")
+  check(socket, "LOAD {above_last_row}9{ink}/0{ink}", "OK sheet={first_id}")
+  answers = List.filled(rows, "?").join(",")
+  reading = "status=ambiguous orientation=upright answers={answers} erasures=none"
+  check(socket, "FEED", "OK sheet={first_id} {reading}")
+  check(socket, "STACK {first_id}", "DIVERTED sheet={first_id} tray=aside")
+
+  // With the last row blank, the ink below it isn't a spill.
+  id = first_id + 1
+  check(socket, "LOAD {above_last_row}9{"0".repeat(63)}/0{ink}", "OK sheet={id}")
+  check(socket, "FEED", "OK sheet={id} status=stray_ink line=255")
+  check(socket, "STACK {id}", "DIVERTED sheet={id} tray=aside")
+  check(socket, "TRAY aside", "OK {first_id}=ambiguous {id}=stray_ink")
+}
+
 fn main() {
   port = settings.port("PORT") else panic("PORT isn't set")
   server = built_server.start(port)
@@ -66,5 +86,7 @@ fn main() {
   stack_every_sheet(socket)
   check(socket, "RESET", "OK")
   check(socket, "LOAD {largest_sheet()} {largest_sheet()}", "OK sheet=20001 with=20002")
+  check(socket, "RESET", "OK")
+  feed_spilled_sheets(socket, 20_003)
   built_server.stop(server)
 }
