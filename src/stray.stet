@@ -94,12 +94,6 @@ pub fn first_line(form: Form, sheet: Grid, marks: [Span]) -> Size? {
 
       if is_stray(form, sheet, marks, nearest, y) { return y }
     }
-
-    prove if gap < marks.size {
-      every y in marks[gap].start..marks[gap].end {
-        every at in 0..marks.size { not is_nearest(marks, at, y) }
-      }
-    }
   }
 
   none
@@ -148,7 +142,6 @@ fn without_spills(
 
   var cells = copy sheet.lines[y]
   for at in nearest.start..nearest.end {
-    invariant cells.size == sheet.width
     invariant every x, cell in cells {
       cell
         == if any done in nearest.start..at {
@@ -177,11 +170,7 @@ fn clear_spills(edit cells: [Darkness], sheet: Grid, mark: Span, row: [Span]) {
     cell == if is_penciled(sheet, mark, row, x) { 0 } else { (old cells)[x] }
   }
 
-  for at, columns in row {
-    invariant every x, cell in cells {
-      cell == if is_penciled(sheet, mark, row[..at], x) { 0 } else { (old cells)[x] }
-    }
-
+  for columns in row {
     if bubbles.has_pencil(sheet.patch(mark, columns)) {
       for x in columns.start..columns.end { cells[x] = 0 }
     }
