@@ -26,7 +26,7 @@ pub spec fn is_first_line(form: Form, sheet: Grid, marks: [Span], y: Int) -> Boo
 }
 
 // Line y is in no row, and this row is the nearest one above it or below it.
-pub spec fn is_nearest(marks: [Span], at: Int, y: Int) -> Bool {
+spec fn is_nearest(marks: [Span], at: Int, y: Int) -> Bool {
   require 0 <= at < marks.size
 
   (marks[at].end <= y and (at == marks.size - 1 or y < marks[at + 1].start))
@@ -37,10 +37,14 @@ pub spec fn is_nearest(marks: [Span], at: Int, y: Int) -> Bool {
 spec fn is_spill(form: Form, sheet: Grid, marks: [Span], y: Int, x: Int) -> Bool {
   require lines_up(form, sheet, marks)
 
-  any at in 0..marks.size {
-    (y == marks[at].start - 1 or y == marks[at].end)
-      and is_penciled(sheet, marks[at], form.rows[at], x)
-  }
+  any at in 0..marks.size { spills_onto(form, sheet, marks, at, y, x) }
+}
+
+spec fn spills_onto(form: Form, sheet: Grid, marks: [Span], at: Int, y: Int, x: Int) -> Bool {
+  require lines_up(form, sheet, marks) and 0 <= at < marks.size
+
+  (y == marks[at].start - 1 or y == marks[at].end)
+    and is_penciled(sheet, marks[at], form.rows[at], x)
 }
 
 // Column x is in one of the row's bubbles, which is a mark or is doubtful.
@@ -143,15 +147,8 @@ fn without_spills(
   var cells = copy sheet.lines[y]
   for at in nearest.start..nearest.end {
     invariant every x, cell in cells {
-      cell
-        == if any done in nearest.start..at {
-          (y == marks[done].start - 1 or y == marks[done].end)
-            and is_penciled(sheet, marks[done], form.rows[done], x)
-        } {
-          0
-        } else {
-          sheet.lines[y][x]
-        }
+      is_cleared = any done in nearest.start..at { spills_onto(form, sheet, marks, done, y, x) }
+      cell == if is_cleared { 0 } else { sheet.lines[y][x] }
     }
 
     if y == marks[at].start - 1 or y == marks[at].end {
