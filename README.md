@@ -120,7 +120,7 @@ stops reading while its replies are backed up, and cuts the caller off after 60 
   wrong count of marks is never read.
 - A sheet with stray ink is never read, so it's never accepted. If that's its only fault, it's
   reported with the first such line. That line is in no row and has a dark cell that isn't a spill,
-  so spills and faint ink alone never divert a sheet.
+  so spills and faint ink alone are never taken for stray ink.
 - Each bubble is judged from the cells where its columns cross its row's timing mark, with each cell
   counted once.
 - A row has an answer exactly when one bubble is a mark and no other has a cell above 3, and is
