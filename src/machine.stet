@@ -12,38 +12,54 @@ pub shared port Scanner = SharedState<Machine>
 // Sheets are numbered from 1, in the order that they're loaded.
 pub type SheetId = Int
 
+// A place in the hopper's queue. Each sheet that joins it takes the next turn.
+type Turn = Int
+
 // A sheet that has been fed, any that it dragged along, and what was read.
 pub data Scan { id: SheetId, dragged: SheetId? = none, reading: Reading }
 
 pub type Tray = accepted | aside
+
+// A sheet in a tray. `arrival` is how many sheets had come to either tray before it.
+data Stacked { status: Status, arrival: Int }
 
 pub data Counts { loaded: Int, hopper: Int, path: Int, accepted: Int, aside: Int }
 
 pub type Machine {
   form: Frozen<Form>? = none,
   first_id: SheetId = 1,  // The first number since the last reset.
-  next_to_feed: SheetId = 1,
   next_to_load: SheetId = 1,
-  hopper: Table<SheetId, Grid> = Table(),
+  grids: Table<SheetId, Grid> = Table(),
+  hopper: Table<Turn, SheetId> = Table(),
+  front: Turn = 0,
+  back: Turn = 0,  // Just past the last sheet.
   stuck_to: Table<SheetId, SheetId> = Table(),  // For each top sheet of a pair, the one below it.
   path: Frozen<Scan>? = none,  // Frozen, like the form, so that each change doesn't copy it.
-  accepted: Table<SheetId, Status> = Table(),
-  aside: Table<SheetId, Status> = Table(),
+  accepted: Table<SheetId, Stacked> = Table(),
+  aside: Table<SheetId, Stacked> = Table(),
+  arrivals: Int = 0,
 }
   // No sheet is lost or counted twice.
   claim @hopper.size() + count_in(@path) + @accepted.size() + @aside.size()
     == @next_to_load - @first_id
-  claim 1 <= @first_id <= @next_to_feed <= @next_to_load
-  claim @hopper.size() == @next_to_load - @next_to_feed
-  claim every id: SheetId { @hopper.has(id) == (@next_to_feed <= id < @next_to_load) }
-  claim every id: SheetId {
-    Int(is_in(@path, id)) + Int(@accepted.has(id)) + Int(@aside.has(id))
-      == Int(@first_id <= id < @next_to_feed)
+  claim 1 <= @first_id <= @next_to_load
+  claim @hopper.size() == @back - @front
+  claim every turn: Turn { @hopper.has(turn) == (@front <= turn < @back) }
+  claim every turn in @front..@back {
+    every later in turn + 1..@back { @hopper.get(turn) != @hopper.get(later) }
   }
+  claim every id: SheetId {
+    Int(@is_in_hopper(id)) + Int(is_in(@path, id)) + Int(@accepted.has(id)) + Int(@aside.has(id))
+      == Int(@first_id <= id < @next_to_load)
+  }
+  claim every id: SheetId { @grids.has(id) == @is_in_hopper(id) }
+
+  // The sheets in a tray came one at a time, and before any that's still to come.
+  claim is_in_sequence(@accepted, @arrivals) and is_in_sequence(@aside, @arrivals)
 
   // The accepted stack has only sheets that were read with confidence.
   claim every id: SheetId {
-    if @accepted.get(id) is some(status) { status is :clear }
+    if @accepted.get(id) is some(sheet) { sheet.status is :clear }
   }
 
   // Neither sheet of a stuck pair is ever accepted.
@@ -54,10 +70,13 @@ pub type Machine {
   // A pair is two neighbors, which are never parted, and are never read.
   claim every id: SheetId {
     if @stuck_to.get(id) is some(below) {
-      below == id + 1
-        and below < @next_to_load
-        and below != @next_to_feed
-        and not @stuck_to.has(below)
+      below == id + 1 and below < @next_to_load and not @stuck_to.has(below)
+    }
+  }
+  claim every turn: Turn {
+    if @hopper.get(turn) is some(id) {
+      (not @stuck_to.has(id) or @hopper.get(turn + 1) == id + 1)
+        and (not @stuck_to.has(id - 1) or @hopper.get(turn - 1) == id - 1)
     }
   }
   claim if @path is some(scan) {
@@ -71,16 +90,22 @@ pub type Machine {
     every id in 0..old @next_to_load { @stuck_to.get(id) == (old @stuck_to).get(id) }
   }
 
-  // A sheet isn't altered while it's in the hopper.
+  // A sheet isn't altered, and keeps its turn while it's in the hopper.
   claim every method {
-    every id in @next_to_feed..old @next_to_load { @hopper.get(id) == (old @hopper).get(id) }
+    every id: SheetId {
+      if @grids.has(id) and id < old @next_to_load { @grids.get(id) == (old @grids).get(id) }
+    }
+  }
+  claim every method except [reset] {
+    every turn in @front..old @back { @hopper.get(turn) == (old @hopper).get(turn) }
   }
 
   // Each part of the machine is left alone by all but the commands that are listed for it. Their
   // own claims say what those do.
   claim every method except [set_form, reset] { @form == old @form }
   claim every method except [load, load_stuck] { @next_to_load == old @next_to_load }
-  claim every method except [feed, reset] { @next_to_feed == old @next_to_feed }
+  claim every method except [load, load_stuck, reset] { @back == old @back }
+  claim every method except [feed, reset] { @front == old @front }
   claim every method except [feed, eject, reset] { @path == old @path }
   claim every method except [reset] { @first_id == old @first_id }
   claim every method except [eject, reset] {
@@ -94,6 +119,19 @@ pub type Machine {
     if fails { identical(self, old self) }
   }
 
+spec fn Machine.is_in_hopper(self, id: SheetId) -> Bool {
+  any turn in @front..@back { @hopper.get(turn) == id }
+}
+
+spec fn is_in_sequence(tray: Table<SheetId, Stacked>, arrivals: Int) -> Bool {
+  every id: SheetId {
+    if tray.get(id) is some(sheet) {
+      sheet.arrival < arrivals
+        and every other: SheetId { other == id or tray.get(other)?.arrival != sheet.arrival }
+    }
+  }
+}
+
 spec fn is_in(path: Frozen<Scan>?, id: SheetId) -> Bool {
   path is some(scan) and (scan.id == id or scan.dragged == id)
 }
@@ -104,6 +142,7 @@ fn count_in(path: Frozen<Scan>?) -> Int {
 }
 
 fn Machine.visit_tables(edit self, edit visitor: Visitor) {
+  @grids.visit(edit visitor)
   @hopper.visit(edit visitor)
   @stuck_to.visit(edit visitor)
   @accepted.visit(edit visitor)
@@ -118,7 +157,7 @@ pub fn Machine.reset(edit self) {
   claim @form is none and @loaded() == 0
 
   id = @next_to_load
-  self = Machine { first_id: id, next_to_feed: id, next_to_load: id }
+  self = Machine { first_id: id, next_to_load: id }
 }
 
 fn Machine.loaded(self) -> Int { @next_to_load - @first_id }
@@ -135,12 +174,16 @@ pub fn Machine.load(edit self, take grid: Grid) -> SheetId {
   claim succeeds == (old @loaded() < 20_000)
   claim @loaded() == old @loaded() + Int(succeeds)
   claim if succeeds {
-    result == old @next_to_load and @hopper.get(result) == old grid and not @stuck_to.has(result)
+    result == old @next_to_load and @grids.get(result) == old grid and not @stuck_to.has(result)
   }
+
+  claim if succeeds { @hopper.get(old @back) == result and @back == old @back + 1 }
 
   if @loaded() >= max_sheets { fail Refusal.full }
   id = @next_to_load
-  @hopper.put(id, grid)
+  @grids.put(id, grid)
+  @hopper.put(@back, id)
+  @back += 1
   @next_to_load += 1
   id
 }
@@ -154,7 +197,11 @@ pub fn Machine.load_stuck(edit self, take top: Grid, take bottom: Grid) -> (Shee
   }
 
   claim if succeeds {
-    @hopper.get(result.0) == old top and @hopper.get(result.1) == old bottom
+    @grids.get(result.0) == old top and @grids.get(result.1) == old bottom
+  }
+
+  claim if succeeds {
+    @hopper.get(old @back) == result.0 and @back == old @back + 2
   }
 
   if @loaded() + 2 > max_sheets { fail Refusal.full }
@@ -166,32 +213,35 @@ pub fn Machine.load_stuck(edit self, take top: Grid, take bottom: Grid) -> (Shee
 
 // Reads the sheet at the front of the hopper, which then waits in the path.
 pub fn Machine.feed(edit self) -> Scan {
-  claim succeeds
-    == (old @path is none and old @form is not none and old @next_to_feed < old @next_to_load)
+  claim succeeds == (old @path is none and old @form is not none and old @front < old @back)
   claim @loaded() == old @loaded()
   claim if succeeds {
-    result.id == old @next_to_feed and @path is some(scan) and scan.value == result
+    result.id == (old @hopper).get(old @front) and @path is some(scan) and scan.value == result
   }
 
   claim if succeeds and result.dragged is none {
     old @form is some(form)
-      and (old @hopper).get(result.id) is some(sheet)
+      and (old @grids).get(result.id) is some(sheet)
       and result.reading == reader.read_sheet(form.value, sheet)
   }
 
   if @path is not none { fail Refusal.path_occupied }
   form = @form else fail Refusal.no_form
-  id = @next_to_feed
-  sheet = @hopper.get(id) else fail Refusal.hopper_empty
+  id = @hopper.get(@front) else fail Refusal.hopper_empty
   scan = match @stuck_to.get(id) {
-    none => Scan { id, reading: reader.read_sheet(form.value, sheet) }
+    none => Scan { id, reading: reader.read_sheet(form.value, @grids.at(id)) }
     some(below) => Scan { id, dragged: below, reading: :unreadable(:double_feed) }
   }
 
-  @hopper.remove(id)
-  if scan.dragged is some(below) { @hopper.remove(below) }
+  @grids.remove(id)
+  @hopper.remove(@front)
+  if scan.dragged is some(below) {
+    @grids.remove(below)
+    @hopper.remove(@front + 1)
+  }
+
   @path = Frozen.of(scan)
-  @next_to_feed += count_in(@path)
+  @front += count_in(@path)
   scan
 }
 
@@ -229,10 +279,13 @@ pub fn Machine.eject(edit self, id: SheetId, wanted: Tray) -> Tray {
         == ((old @aside).has(other) or (succeeds and result is :aside and is_in(old @path, other)))
   }
 
-  // A sheet is listed with the status that it had in the path, and the others keep theirs.
+  // A sheet is listed last, with the status that it had in the path, and the others keep their
+  // places and statuses. A pair's top sheet comes first.
   claim every other: SheetId {
     if succeeds and old @path is some(scan) and is_in(old @path, other) {
-      (@accepted.get(other) else @aside.get(other)) == scan.reading.status()
+      (@accepted.get(other) else @aside.get(other)) is some(sheet)
+        and sheet.status == scan.reading.status()
+        and sheet.arrival == old @arrivals + Int(other != id)
     } else {
       @accepted.get(other) == (old @accepted).get(other)
         and @aside.get(other) == (old @aside).get(other)
@@ -245,12 +298,17 @@ pub fn Machine.eject(edit self, id: SheetId, wanted: Tray) -> Tray {
   tray = if status is :clear { wanted } else { Tray.aside }
   @path = none
   edit sheets = if tray is :accepted { @accepted } else { @aside }
-  sheets.put(id, status)
-  if scan.dragged is some(below) { sheets.put(below, status) }
+  sheets.put(id, Stacked { status, arrival: @arrivals })
+  @arrivals += 1
+  if scan.dragged is some(below) {
+    sheets.put(below, Stacked { status, arrival: @arrivals })
+    @arrivals += 1
+  }
+
   tray
 }
 
-spec fn Machine.tray_status(self, tray: Tray, id: SheetId) -> Status? {
+spec fn Machine.in_tray(self, tray: Tray, id: SheetId) -> Stacked? {
   match tray {
     :accepted => @accepted.get(id)
     :aside => @aside.get(id)
@@ -259,26 +317,27 @@ spec fn Machine.tray_status(self, tray: Tray, id: SheetId) -> Status? {
 
 // Lists a tray's sheets, in the order that they arrived.
 pub fn Machine.contents(self, tray: Tray) -> List<(SheetId, Status)> {
-  claim every (id, status) in result { @tray_status(tray, id) == status }
+  claim every (id, status) in result { @in_tray(tray, id)?.status == status }
   claim every id: SheetId {
-    if @tray_status(tray, id) is some(status) { result.has((id, status)) }
+    if @in_tray(tray, id) is some(sheet) { result.has((id, sheet.status)) }
   }
 
-  claim every at in 1..result.size { result[at - 1].0 < result[at].0 }
+  claim every at in 1..result.size {
+    @in_tray(tray, result[at - 1].0) is some(earlier)
+      and @in_tray(tray, result[at].0) is some(later)
+      and earlier.arrival < later.arrival
+  }
 
   sheets = if tray is :accepted { @accepted } else { @aside }
-  var listing = List<(SheetId, Status)>()
-  for id in @first_id..@next_to_feed {
-    if sheets.get(id) is some(status) { listing.push((id, status)) }
-  }
-
-  listing
+  var ids = sheets.keys()
+  ids.sort_by_int(id => sheets.at(id).arrival)
+  ids.map(id => (id, sheets.at(id).status))
 }
 
 pub fn Machine.counts(self) -> Counts {
   claim result.hopper + result.path + result.accepted + result.aside == result.loaded
   claim result.loaded == @next_to_load - @first_id
-  claim result.hopper == @next_to_load - @next_to_feed
+  claim result.hopper == @back - @front
   claim result.accepted == @accepted.size() and result.aside == @aside.size()
 
   Counts {
