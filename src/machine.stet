@@ -29,7 +29,7 @@ pub type Machine {
   form: Frozen<Form>? = none,
   first_id: SheetId = 1,  // The first number since the last reset.
   next_to_load: SheetId = 1,
-  grids: Table<SheetId, Grid> = Table(),
+  grids: Table<SheetId, Grid> = Table(),  // Of the sheets that may yet be fed.
   hopper: Table<Turn, SheetId> = Table(),
   front: Turn = 0,
   back: Turn = 0,  // Just past the last sheet.
@@ -52,7 +52,11 @@ pub type Machine {
     Int(@is_in_hopper(id)) + Int(is_in(@path, id)) + Int(@accepted.has(id)) + Int(@aside.has(id))
       == Int(@first_id <= id < @next_to_load)
   }
-  claim every id: SheetId { @grids.has(id) == @is_in_hopper(id) }
+
+  // A sheet has its grid until it's accepted.
+  claim every id: SheetId {
+    @grids.has(id) == (@first_id <= id < @next_to_load and not @accepted.has(id))
+  }
 
   // The sheets in a tray came one at a time, and before any that's still to come.
   claim is_in_sequence(@accepted, @arrivals) and is_in_sequence(@aside, @arrivals)
@@ -62,12 +66,14 @@ pub type Machine {
     if @accepted.get(id) is some(sheet) { sheet.status is :clear }
   }
 
-  // Neither sheet of a stuck pair is ever accepted.
+  // Neither sheet of a stuck pair is ever accepted, and those in the aside tray aren't stuck.
   claim every id: SheetId {
-    if @stuck_to.get(id) is some(below) { not @accepted.has(id) and not @accepted.has(below) }
+    if @stuck_to.get(id) is some(below) {
+      not (@accepted.has(id) or @accepted.has(below) or @aside.has(id) or @aside.has(below))
+    }
   }
 
-  // A pair is two neighbors, which are never parted, and are never read.
+  // A stuck pair is two neighbors, which move together, and are never read.
   claim every id: SheetId {
     if @stuck_to.get(id) is some(below) {
       below == id + 1 and below < @next_to_load and not @stuck_to.has(below)
@@ -85,9 +91,11 @@ pub type Machine {
       and every id: SheetId { @stuck_to.get(id) != scan.id }
   }
 
-  // Until a reset, a pair stays stuck, and a sheet that was loaded alone stays alone.
+  // A pair stays stuck until it's set aside, and a sheet that's alone stays alone.
   claim every method except [reset] {
-    every id in 0..old @next_to_load { @stuck_to.get(id) == (old @stuck_to).get(id) }
+    every id in 0..old @next_to_load {
+      @aside.has(id) or @stuck_to.get(id) == (old @stuck_to).get(id)
+    }
   }
 
   // A sheet isn't altered, and keeps its turn while it's in the hopper.
@@ -104,14 +112,15 @@ pub type Machine {
   // own claims say what those do.
   claim every method except [set_form, reset] { @form == old @form }
   claim every method except [load, load_stuck] { @next_to_load == old @next_to_load }
-  claim every method except [load, load_stuck, reset] { @back == old @back }
+  claim every method except [load, load_stuck, refeed, reset] { @back == old @back }
   claim every method except [feed, reset] { @front == old @front }
   claim every method except [feed, eject, reset] { @path == old @path }
   claim every method except [reset] { @first_id == old @first_id }
   claim every method except [eject, reset] {
-    every id: SheetId {
-      @accepted.get(id) == (old @accepted).get(id) and @aside.get(id) == (old @aside).get(id)
-    }
+    every id: SheetId { @accepted.get(id) == (old @accepted).get(id) }
+  }
+  claim every method except [eject, refeed, reset] {
+    every id: SheetId { @aside.get(id) == (old @aside).get(id) }
   }
 
   // A refused command changes nothing.
@@ -233,13 +242,8 @@ pub fn Machine.feed(edit self) -> Scan {
     some(below) => Scan { id, dragged: below, reading: :unreadable(:double_feed) }
   }
 
-  @grids.remove(id)
   @hopper.remove(@front)
-  if scan.dragged is some(below) {
-    @grids.remove(below)
-    @hopper.remove(@front + 1)
-  }
-
+  if scan.dragged is not none { @hopper.remove(@front + 1) }
   @path = Frozen.of(scan)
   @front += count_in(@path)
   scan
@@ -297,15 +301,33 @@ pub fn Machine.eject(edit self, id: SheetId, wanted: Tray) -> Tray {
   status = scan.reading.status()
   tray = if status is :clear { wanted } else { Tray.aside }
   @path = none
+  if tray is :accepted { @grids.remove(id) }
   edit sheets = if tray is :accepted { @accepted } else { @aside }
   sheets.put(id, Stacked { status, arrival: @arrivals })
   @arrivals += 1
   if scan.dragged is some(below) {
+    @stuck_to.remove(id)
     sheets.put(below, Stacked { status, arrival: @arrivals })
     @arrivals += 1
   }
 
   tray
+}
+
+// Moves a sheet from the aside tray to the back of the hopper, where it's stuck to no other.
+pub fn Machine.refeed(edit self, id: SheetId) {
+  claim if (old @aside).has(id) { succeeds } else { fails Refusal.not_aside }
+  claim if succeeds { @hopper.get(old @back) == id and @back == old @back + 1 }
+  claim if succeeds {
+    not (@aside.has(id) or @stuck_to.has(id) or @stuck_to.has(id - 1))
+  }
+
+  claim every other: SheetId { other == id or @aside.get(other) == (old @aside).get(other) }
+
+  if not @aside.has(id) { fail Refusal.not_aside }
+  @aside.remove(id)
+  @hopper.put(@back, id)
+  @back += 1
 }
 
 spec fn Machine.in_tray(self, tray: Tray, id: SheetId) -> Stacked? {
@@ -315,7 +337,7 @@ spec fn Machine.in_tray(self, tray: Tray, id: SheetId) -> Stacked? {
   }
 }
 
-// Lists a tray's sheets, in the order that they arrived.
+// Lists a tray's sheets, in the order that they last arrived.
 pub fn Machine.contents(self, tray: Tray) -> List<(SheetId, Status)> {
   claim every (id, status) in result { @in_tray(tray, id)?.status == status }
   claim every id: SheetId {

@@ -11,6 +11,7 @@ pub type Request =
   | feed
   | path
   | eject(id: SheetId, wanted: Tray)
+  | refeed(SheetId)
   | tray(Tray)
   | count
   | reset
@@ -21,6 +22,10 @@ pub fn parse(line: [u8]) -> Request {
     line.word_list() is [command, number]
       and command == (if wanted is :accepted { "STACK" } else { "ASIDE" })
       and parsed_int(number) == id
+  }
+
+  claim if succeeds and result is :refeed(id) {
+    line.word_list() is ["REFEED", number] and parsed_int(number) == id
   }
 
   // Two grids on a line are never loaded as anything but a stuck pair.
@@ -39,7 +44,7 @@ pub fn parse(line: [u8]) -> Request {
         and grid.parse(first) == top
         and grid.parse(second) == bottom
       :feed => written is ["FEED"]
-      :path | :eject(_, _) | :tray(_) | :count | :reset => true
+      :path | :eject(_, _) | :refeed(_) | :tray(_) | :count | :reset => true
     }
   }
 
@@ -53,11 +58,13 @@ pub fn parse(line: [u8]) -> Request {
     ["PATH"] => :path
     ["STACK", id] => :eject(parse_id(id), :accepted)
     ["ASIDE", id] => :eject(parse_id(id), :aside)
+    ["REFEED", id] => :refeed(parse_id(id))
     ["TRAY", name] => :tray(Tray.from_name(name) else fail Refusal.bad_arguments)
     ["COUNT"] => :count
     ["RESET"] => :reset
     ["FORM" | "LOAD" | "FEED" | "PATH" | "STACK" | "ASIDE" | "TRAY" | "COUNT" | "RESET", ..] =>
       fail Refusal.bad_arguments
+    ["REFEED", ..] => fail Refusal.bad_arguments
     else => fail Refusal.unknown_command
   }
 }

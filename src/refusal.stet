@@ -10,3 +10,4 @@ pub type Refusal =
   | path_occupied  // The last sheet is still waiting for its command.
   | path_empty
   | wrong_sheet  // The sheet in the path isn't the one that the command names.
+  | not_aside    // The sheet that's to be refed isn't in the aside tray.

@@ -60,6 +60,7 @@ fn respond(request: Request) -> Text {
   claim before Machine.load_stuck(_, top, bottom) { request == :load_stuck(top, bottom) }
   claim before Machine.feed(_) { request is :feed }
   claim before Machine.eject(_, id, wanted) { request == :eject(id, wanted) }
+  claim before Machine.refeed(_, id) { request == :refeed(id) }
   claim before Machine.reset(_) { request is :reset }
 
   // A request is refused, or is carried out. So a pair is never loaded as two single sheets.
@@ -71,6 +72,7 @@ fn respond(request: Request) -> Text {
       :feed => Machine.feed returned _
       :path => Machine.waiting returned _
       :eject(_, _) => Machine.eject returned _
+      :refeed(_) => Machine.refeed returned _
       :tray(tray) => Machine.contents(tray: tray) returned _
       :count => Machine.counts returned _
       :reset => Machine.reset returned _
@@ -97,6 +99,10 @@ fn respond(request: Request) -> Text {
     :eject(id, wanted) => {
       tray = shared_state.change(Scanner, (scanner, _) => scanner.eject(id, wanted))
       "{if tray == wanted { "OK" } else { "DIVERTED" }} sheet={id} tray={tray.name}"
+    }
+    :refeed(id) => {
+      shared_state.change(Scanner, (scanner, _) => scanner.refeed(id))
+      "OK sheet={id}"
     }
     :tray(tray) => reply.tray(shared_state.read(Scanner, scanner => scanner.contents(tray)))
     :count => reply.counts(shared_state.read(Scanner, scanner => scanner.counts()))

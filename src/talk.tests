@@ -272,6 +272,69 @@ test "a sheet whose timing track has slipped is never accepted without one of it
   }
 }
 
+// ## A second pass
+
+fn check(script: [(Str, Str)]) {
+  for (request, response) in script { expect (request, ask(request)[..]) == (request, response) }
+}
+
+// Loads some sheets and takes them away, so that the next has this number.
+fn start_at(id: Int) {
+  for _ in 1..id { _ = ask("LOAD 990") }
+  expect ask("RESET") == "OK"
+}
+
+test "a pair comes apart in the aside tray, and each sheet is then read from its own grid" {
+  start_at(4)
+  check([
+    ("FORM 1:1,2", "OK"),
+    ("REFEED 2", "ERR not_aside"),
+    ("LOAD 9900 0909", "OK sheet=4 with=5"),
+    ("FEED", "OK sheet=4 status=double_feed with=5"),
+    ("STACK 4", "DIVERTED sheet=4 tray=aside"),
+    ("REFEED 5", "OK sheet=5"),
+    ("TRAY aside", "OK 4=double_feed"),
+    ("FEED", "OK sheet=5 status=clear orientation=upside_down answers=B erasures=none"),
+    ("STACK 5", "OK sheet=5 tray=accepted"),
+    ("REFEED 4", "OK sheet=4"),
+    ("FEED", "OK sheet=4 status=clear orientation=upright answers=A erasures=none"),
+    ("STACK 4", "OK sheet=4 tray=accepted"),
+    ("TRAY accepted", "OK 5=clear 4=clear"),
+    ("COUNT", "OK loaded=2 hopper=0 path=0 accepted=2 aside=0"),
+  ])
+}
+
+test "a refed sheet is read afresh, against the form that's then in force" {
+  start_at(6)
+  check([
+    ("FORM 1:1,2", "OK"),
+    ("LOAD 9900/0000/9090", "OK sheet=6"),
+    ("FEED", "OK sheet=6 status=timing_count expected=1 found=2"),
+    ("STACK 6", "DIVERTED sheet=6 tray=aside"),
+    ("REFEED 6", "OK sheet=6"),
+    ("FEED", "OK sheet=6 status=timing_count expected=1 found=2"),
+    ("STACK 6", "DIVERTED sheet=6 tray=aside"),
+    ("REFEED 6", "OK sheet=6"),
+    ("FORM 2:1,2", "OK"),
+    ("FEED", "OK sheet=6 status=clear orientation=upright answers=A,B erasures=none"),
+    ("STACK 6", "OK sheet=6 tray=accepted"),
+  ])
+}
+
+test "a refeed isn't a load, so a full machine doesn't refuse it" {
+  start_at(8)
+  expect ask("FORM 1:1,2") == "OK"
+  for id in 8..=20_007 { expect ask("LOAD 9990") == "OK sheet={id}" }
+  check([
+    ("LOAD 9990", "ERR full"),
+    ("FEED", "OK sheet=8 status=ambiguous orientation=upright answers=? erasures=none"),
+    ("STACK 8", "DIVERTED sheet=8 tray=aside"),
+    ("REFEED 8", "OK sheet=8"),
+    ("COUNT", "OK loaded=20000 hopper=20000 path=0 accepted=0 aside=0"),
+    ("FEED", "OK sheet=9 status=ambiguous orientation=upright answers=? erasures=none"),
+  ])
+}
+
 // ## The paper path
 
 table Layout | blocks: Str {
@@ -302,11 +365,14 @@ type Step =
   | stack
   | aside
   | stack_another
+  | refeed(Few)  // Counts from the top of the aside tray's list.
+  | refeed_all_others
   | set_form(Layout)
   | reset(next_form: Layout?)
 
 data Loaded { id: Int, batch: Batch }
-data Fed { id: Int, sheets: Size, status: Text, report: Text }
+data Fed { id: Int, batch: Batch, status: Text, report: Text }
+data Listed { id: Int, batch: Batch, status: Text }
 
 type Model {
   next_id: Int = 1,
@@ -314,8 +380,8 @@ type Model {
   form: Layout? = none,
   hopper: List<Loaded> = [],
   path: Fed? = none,
-  accepted: List<Text> = [],
-  aside: List<Text> = [],
+  accepted: List<Listed> = [],
+  aside: List<Listed> = [],
 }
 
 fn Model.take_step(edit self, step: Step) {
@@ -330,6 +396,14 @@ fn Model.take_step(edit self, step: Step) {
     :stack => @eject("STACK")
     :aside => @eject("ASIDE")
     :stack_another => expect ask("STACK {(@path?.id else 0) + 1}").starts_with("ERR ")
+    :refeed(at) => if at < @aside.size {
+      Listed { id, batch, .. } = @aside.remove(at)
+      expect ask("REFEED {id}") == "OK sheet={id}"
+      @hopper.push(Loaded { id, batch })
+    }
+    :refeed_all_others => for id in 0..=@next_id {
+      if @aside.all(sheet => sheet.id != id) { expect ask("REFEED {id}") == "ERR not_aside" }
+    }
     :set_form(layout) => @set_form(layout)
     :reset(next_form) => {
       expect ask("RESET") == "OK"
@@ -354,18 +428,20 @@ fn Model.feed(edit self) {
       Loaded { id, batch } = @hopper.remove(0)
       status = status_against(layout, batch)
       expect report.starts_with("OK sheet={id} status={status}")
-      @path = Fed { id, sheets: batch.sheets, status, report }
+      @path = Fed { id, batch, status, report }
     }
   }
 }
 
 fn Model.eject(edit self, command: Str) {
-  Fed { id, sheets, status, .. } = @path.take() else {
+  Fed { id, batch, status, .. } = @path.take() else {
     expect ask("{command} 1") == "ERR path_empty"
     return
   }
 
-  entries = List.filled_by(sheets, at => "{id + at}={status}")
+  // A pair comes apart, and each of its sheets has the grid of a clear one.
+  alone = if batch is :double_feed { Batch.clear } else { batch }
+  entries = List.filled_by(batch.sheets, at => Listed { id: id + at, batch: alone, status })
   response = ask("{command} {id}")
   if command == "STACK" and status == "clear" {
     expect response == "OK sheet={id} tray=accepted"
@@ -376,19 +452,30 @@ fn Model.eject(edit self, command: Str) {
   }
 }
 
+fn listing(tray: [Listed]) -> Text {
+  "OK{tray.map(sheet => " {sheet.id}={sheet.status}").join("")}"
+}
+
 test "the machine agrees with plain lists of sheets" (steps: List<Step>) {
   var model = Model {}
   if each(true, false) { model.set_form(:three_rows) }
-  for step in steps {
+
+  // Random steps seldom leave several sheets aside, so some runs begin that way.
+  var opening = List<Step>()
+  if each(false, true) {
+    for batch in Batch.all { opening.extend([:load(batch), :feed, :aside]) }
+  }
+
+  for step in opening + steps {
     model.take_step(step)
     expect ask("PATH") == (model.path?.report else "ERR path_empty")
-    expect ask("TRAY accepted") == "OK {model.accepted.join(" ")}".trim()
-    expect ask("TRAY aside") == "OK {model.aside.join(" ")}".trim()
+    expect ask("TRAY accepted") == listing(model.accepted)
+    expect ask("TRAY aside") == listing(model.aside)
     expect ask("COUNT").words().list() == [
       "OK",
       "loaded={model.loaded}",
       "hopper={model.hopper.sum(each => each.batch.sheets)}",
-      "path={model.path?.sheets else 0}",
+      "path={model.path?.batch.sheets else 0}",
       "accepted={model.accepted.size}",
       "aside={model.aside.size}",
     ]
@@ -396,7 +483,7 @@ test "the machine agrees with plain lists of sheets" (steps: List<Step>) {
 }
 
 test "any request gets a reply of one line" (command: Text, blocks: List<Text>, bytes: List<u8>) {
-  word = each("FORM", "LOAD", "STACK", "TRAY", command)
+  word = each("FORM", "LOAD", "STACK", "TRAY", "REFEED", command)
   expect not ask("{word} {blocks.join(" ")}").has('\n')
   _ = protocol.parse(bytes) catch _ { return }
 }
