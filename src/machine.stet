@@ -2,8 +2,9 @@
 import shared_state { SharedState, Table, Visitor }
 import ./form { Form }
 import ./grid { Grid }
-import ./reader { Reading, Status }
+import ./reader { Status }
 import ./refusal { Refusal }
+import ./scan as scans { Scan, View }
 
 const max_sheets = 20_000  // Between one reset and the next.
 
@@ -14,9 +15,6 @@ pub type SheetId = Int
 
 // A place in the hopper's queue. Each sheet that joins it takes the next turn.
 type Turn = Int
-
-// A sheet that has been fed, any that it dragged along, and what was read.
-pub data Scan { id: SheetId, dragged: SheetId? = none, reading: Reading }
 
 pub type Tray = accepted | aside
 
@@ -29,7 +27,7 @@ pub type Machine {
   form: Frozen<Form>? = none,
   first_id: SheetId = 1,  // The first number since the last reset.
   next_to_load: SheetId = 1,
-  grids: Table<SheetId, Grid> = Table(),  // Of the sheets that may yet be fed.
+  grids: Table<SheetId, Frozen<Grid>> = Table(),  // Of the sheets that may yet be fed.
   hopper: Table<Turn, SheetId> = Table(),
   front: Turn = 0,
   back: Turn = 0,  // Just past the last sheet.
@@ -88,6 +86,7 @@ pub type Machine {
   claim if @path is some(scan) {
     scan.dragged == @stuck_to.get(scan.id)
       and (scan.dragged is none or scan.reading is :unreadable(:double_feed))
+      and scan.sheet == @grids.get(scan.id)
       and every id: SheetId { @stuck_to.get(id) != scan.id }
   }
 
@@ -183,14 +182,16 @@ pub fn Machine.load(edit self, take grid: Grid) -> SheetId {
   claim succeeds == (old @loaded() < 20_000)
   claim @loaded() == old @loaded() + Int(succeeds)
   claim if succeeds {
-    result == old @next_to_load and @grids.get(result) == old grid and not @stuck_to.has(result)
+    result == old @next_to_load
+      and @grids.get(result)?.value == old grid
+      and not @stuck_to.has(result)
   }
 
   claim if succeeds { @hopper.get(old @back) == result and @back == old @back + 1 }
 
   if @loaded() >= max_sheets { fail Refusal.full }
   id = @next_to_load
-  @grids.put(id, grid)
+  @grids.put(id, Frozen.of(grid))
   @hopper.put(@back, id)
   @back += 1
   @next_to_load += 1
@@ -206,7 +207,7 @@ pub fn Machine.load_stuck(edit self, take top: Grid, take bottom: Grid) -> (Shee
   }
 
   claim if succeeds {
-    @grids.get(result.0) == old top and @grids.get(result.1) == old bottom
+    @grids.get(result.0)?.value == old top and @grids.get(result.1)?.value == old bottom
   }
 
   claim if succeeds {
@@ -228,20 +229,17 @@ pub fn Machine.feed(edit self) -> Scan {
     result.id == (old @hopper).get(old @front) and @path is some(scan) and scan.value == result
   }
 
+  claim if succeeds { result.form == old @form }
   claim if succeeds and result.dragged is none {
     old @form is some(form)
       and (old @grids).get(result.id) is some(sheet)
-      and result.reading == reader.read_sheet(form.value, sheet)
+      and result.reading == reader.read_sheet(form.value, sheet.value)
   }
 
   if @path is not none { fail Refusal.path_occupied }
   form = @form else fail Refusal.no_form
   id = @hopper.get(@front) else fail Refusal.hopper_empty
-  scan = match @stuck_to.get(id) {
-    none => Scan { id, reading: reader.read_sheet(form.value, @grids.at(id)) }
-    some(below) => Scan { id, dragged: below, reading: :unreadable(:double_feed) }
-  }
-
+  scan = Scan(id, @stuck_to.get(id), form, @grids.at(id))
   @hopper.remove(@front)
   if scan.dragged is not none { @hopper.remove(@front + 1) }
   @path = Frozen.of(scan)
@@ -257,6 +255,21 @@ pub fn Machine.waiting(self) -> Scan {
   }
 
   (@path else fail Refusal.path_empty).value
+}
+
+// The waiting sheet, for a command that has to name it.
+fn Machine.named(self, id: SheetId) -> Frozen<Scan> {
+  scan = @path else fail Refusal.path_empty
+  if scan.id != id { fail Refusal.wrong_sheet }
+  scan
+}
+
+pub fn Machine.view(self, id: SheetId, row: Int) -> View {
+  claim if succeeds {
+    @path is some(scan) and scan.id == id and result == scan.value.view(row)
+  }
+
+  @named(id).value.view(row)
 }
 
 // Moves the waiting sheet to a tray, and returns that tray. It's the one that was asked for, unless
@@ -296,8 +309,7 @@ pub fn Machine.eject(edit self, id: SheetId, wanted: Tray) -> Tray {
     }
   }
 
-  scan = @waiting()
-  if scan.id != id { fail Refusal.wrong_sheet }
+  scan = @named(id)
   status = scan.reading.status()
   tray = if status is :clear { wanted } else { Tray.aside }
   @path = none

@@ -12,6 +12,7 @@ pub type Request =
   | path
   | eject(id: SheetId, wanted: Tray)
   | refeed(SheetId)
+  | view(id: SheetId, row: Int)
   | tray(Tray)
   | count
   | reset
@@ -44,7 +45,7 @@ pub fn parse(line: [u8]) -> Request {
         and grid.parse(first) == top
         and grid.parse(second) == bottom
       :feed => written is ["FEED"]
-      :path | :eject(_, _) | :refeed(_) | :tray(_) | :count | :reset => true
+      :path | :eject(_, _) | :refeed(_) | :view(_, _) | :tray(_) | :count | :reset => true
     }
   }
 
@@ -56,19 +57,20 @@ pub fn parse(line: [u8]) -> Request {
     ["LOAD", top, bottom] => :load_stuck(parse_grid(top), parse_grid(bottom))
     ["FEED"] => :feed
     ["PATH"] => :path
-    ["STACK", id] => :eject(parse_id(id), :accepted)
-    ["ASIDE", id] => :eject(parse_id(id), :aside)
-    ["REFEED", id] => :refeed(parse_id(id))
+    ["STACK", id] => :eject(parse_number(id), :accepted)
+    ["ASIDE", id] => :eject(parse_number(id), :aside)
+    ["REFEED", id] => :refeed(parse_number(id))
+    ["VIEW", id, row] => :view(parse_number(id), parse_number(row))
     ["TRAY", name] => :tray(Tray.from_name(name) else fail Refusal.bad_arguments)
     ["COUNT"] => :count
     ["RESET"] => :reset
     ["FORM" | "LOAD" | "FEED" | "PATH" | "STACK" | "ASIDE" | "TRAY" | "COUNT" | "RESET", ..] =>
       fail Refusal.bad_arguments
-    ["REFEED", ..] => fail Refusal.bad_arguments
+    ["REFEED" | "VIEW", ..] => fail Refusal.bad_arguments
     else => fail Refusal.unknown_command
   }
 }
 
-fn parse_id(word: Str) -> SheetId { word.parse_digits(10) else fail Refusal.bad_arguments }
+fn parse_number(word: Str) -> Int { word.parse_digits(10) else fail Refusal.bad_arguments }
 
 fn parse_grid(word: Str) -> Grid { grid.parse(word) else fail Refusal.bad_grid }

@@ -1,5 +1,5 @@
 // Reads one sheet against a form.
-import ./bubbles { Row }
+import ./bubbles { Bubble, Row }
 import ./fault { Fault }
 import ./form { Form }
 import ./grid { Darkness, Grid, max_faint }
@@ -122,6 +122,24 @@ fn read_upright(form: Form, sheet: Grid) -> List<Row> {
   List.filled_by(marks.size, at => {
     bubbles.read_row(form.rows[at].map(columns => sheet.patch(marks[at], columns)))
   })
+}
+
+// The cells that each row's bubbles were judged from, upright. They're found again when they're
+// needed, so that a sheet which nobody looks at costs no more to feed.
+pub fn judged_cells(form: Form, sheet: Grid) -> List<List<Bubble>> {
+  proved require read_sheet(form, sheet) is :rows(_, _)
+
+  claim if read_sheet(form, sheet) is :rows(orientation, rows) {
+    upright = if orientation is :upright { sheet } else { sheet.turned() }
+    marks = timing.dark_runs(upright.left_edge())
+    result.size == rows.size and every at in 0..rows.size {
+      result[at] == form.rows[at].map(columns => upright.patch(marks[at], columns))
+    }
+  }
+
+  upright = if orientation_of(sheet) is some(:upright) { sheet } else { sheet.turned() }
+  marks = timing.dark_runs(upright.left_edge())
+  List.filled_by(marks.size, at => form.rows[at].map(columns => upright.patch(marks[at], columns)))
 }
 
 // A sheet gives the same rows, or the same fault, whichever way up it's fed.

@@ -11,3 +11,5 @@ pub type Refusal =
   | path_empty
   | wrong_sheet  // The sheet in the path isn't the one that the command names.
   | not_aside    // The sheet that's to be refed isn't in the aside tray.
+  | unreadable   // The sheet has a fault, and so has no rows.
+  | bad_row

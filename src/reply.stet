@@ -1,7 +1,8 @@
 // The wording of replies. README.md describes it.
 import ./bubbles { Answer, Row }
-import ./machine { Counts, Scan, SheetId }
+import ./machine { Counts, SheetId }
 import ./reader { Status }
+import ./scan as scans { Scan, View }
 
 pub fn counts(all: Counts) -> Text {
   "OK loaded={all.loaded} hopper={all.hopper} path={all.path}"
@@ -25,6 +26,16 @@ pub fn scan(fed: Scan) -> Text {
 
   dragged = if fed.dragged is some(below) { " with={below}" } else { "" }
   "OK sheet={fed.id} status={status_word(fed.reading.status())}{dragged}{details}"
+}
+
+pub fn view(id: SheetId, row: Int, shown: View) -> Text {
+  var text = "OK sheet={id} row={row}"
+  for at, bubble in shown.bubbles {
+    lines = bubble.chunks(shown.columns[at].size())
+    text.add(" {letter(at)}={lines.map(line => line.map(cell => "{cell}").join("")).join("/")}")
+  }
+
+  text
 }
 
 table status_word(status: Status) -> Str {

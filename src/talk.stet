@@ -73,6 +73,7 @@ fn respond(request: Request) -> Text {
       :path => Machine.waiting returned _
       :eject(_, _) => Machine.eject returned _
       :refeed(_) => Machine.refeed returned _
+      :view(id, row) => Machine.view(id: id, row: row) returned _
       :tray(tray) => Machine.contents(tray: tray) returned _
       :count => Machine.counts returned _
       :reset => Machine.reset returned _
@@ -104,6 +105,8 @@ fn respond(request: Request) -> Text {
       shared_state.change(Scanner, (scanner, _) => scanner.refeed(id))
       "OK sheet={id}"
     }
+    :view(id, row) =>
+      reply.view(id, row, shared_state.read(Scanner, scanner => scanner.view(id, row)))
     :tray(tray) => reply.tray(shared_state.read(Scanner, scanner => scanner.contents(tray)))
     :count => reply.counts(shared_state.read(Scanner, scanner => scanner.counts()))
     :reset => {

@@ -291,6 +291,8 @@ test "a pair comes apart in the aside tray, and each sheet is then read from its
     ("REFEED 2", "ERR not_aside"),
     ("LOAD 9900 0909", "OK sheet=4 with=5"),
     ("FEED", "OK sheet=4 status=double_feed with=5"),
+    ("VIEW 4 1", "ERR unreadable"),
+    ("VIEW 5 1", "ERR wrong_sheet"),
     ("STACK 4", "DIVERTED sheet=4 tray=aside"),
     ("REFEED 5", "OK sheet=5"),
     ("TRAY aside", "OK 4=double_feed"),
@@ -333,6 +335,59 @@ test "a refeed isn't a load, so a full machine doesn't refuse it" {
     ("COUNT", "OK loaded=20000 hopper=20000 path=0 accepted=0 aside=0"),
     ("FEED", "OK sheet=9 status=ambiguous orientation=upright answers=? erasures=none"),
   ])
+}
+
+test "a row is shown upright, by the form that its sheet was read with" {
+  start_at(7)
+  check([
+    ("FORM 2:1-2,4-5", "OK"),
+    ("LOAD 0540979/0000899/0000000/0880009/0990209", "OK sheet=7"),
+    ("FEED", "OK sheet=7 status=ambiguous orientation=upside_down answers=B,? erasures=1A"),
+    ("FORM 1:1", "OK"),
+    ("VIEW 7 1", "OK sheet=7 row=1 A=02/00 B=99/88"),
+    ("VIEW 7 2", "OK sheet=7 row=2 A=98/79 B=00/45"),
+  ])
+}
+
+test "a VIEW gets the first refusal that applies" {
+  for line in ["VIEW", "VIEW 1", "VIEW 1 1 1", "VIEW x 1", "VIEW 1 A", "VIEW 1 -1"] {
+    expect ask(line) == "ERR bad_arguments"
+  }
+
+  check([
+    ("VIEW 1 0", "ERR path_empty"),
+    ("FORM 2:1,2", "OK"),
+    ("LOAD 9900", "OK sheet=1"),
+    ("FEED", "OK sheet=1 status=timing_count expected=2 found=1"),
+    ("VIEW 2 0", "ERR wrong_sheet"),
+    ("VIEW 1 0", "ERR unreadable"),
+  ])
+}
+
+fn Inked.view(self, row: Placed) -> Text {
+  var words = List<Text>()
+  for at, (first, last) in row.bubbles {
+    lines = @cells[row.top..row.bottom + 1].map(
+      line => line[first..last + 1].map(cell => "{cell}").join("")
+    )
+    words.push("{"ABCDEFG"[at..at + 1]}={lines.join("/")}")
+  }
+
+  words.join(" ")
+}
+
+test "each row of any sheet is shown as it was drawn, whichever way up it's fed" (seed: u64) {
+  var rng = random.new(seed)
+  sheet = draw_inked(edit rng).wiped()
+  expect ask("FORM {sheet.form()}") == "OK"
+  expect ask("LOAD {sheet.grid(each(false, true))}") == "OK sheet=1"
+  report = ask("FEED")
+  for at, row in sheet.rows {
+    expect ask("VIEW 1 {at + 1}") == "OK sheet=1 row={at + 1} {sheet.view(row)}"
+  }
+
+  for row in [0, sheet.rows.size + 1] { expect ask("VIEW 1 {row}") == "ERR bad_row" }
+  expect ask("PATH") == report
 }
 
 // ## The paper path
@@ -483,7 +538,7 @@ test "the machine agrees with plain lists of sheets" (steps: List<Step>) {
 }
 
 test "any request gets a reply of one line" (command: Text, blocks: List<Text>, bytes: List<u8>) {
-  word = each("FORM", "LOAD", "STACK", "TRAY", "REFEED", command)
+  word = each("FORM", "LOAD", "STACK", "TRAY", "REFEED", "VIEW", command)
   expect not ask("{word} {blocks.join(" ")}").has('\n')
   _ = protocol.parse(bytes) catch _ { return }
 }
