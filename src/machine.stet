@@ -4,7 +4,7 @@ import ./form { Form }
 import ./grid { Grid }
 import ./reader { Status }
 import ./refusal { Refusal }
-import ./scan as scans { Scan, View }
+import ./scan as scans { Decision, Scan, View }
 
 const max_sheets = 20_000  // Between one reset and the next.
 
@@ -59,9 +59,9 @@ pub type Machine {
   // The sheets in a tray came one at a time, and before any that's still to come.
   claim is_in_sequence(@accepted, @arrivals) and is_in_sequence(@aside, @arrivals)
 
-  // The accepted stack has only sheets that were read with confidence.
+  // The accepted stack has only sheets that were read with confidence, or were settled.
   claim every id: SheetId {
-    if @accepted.get(id) is some(sheet) { sheet.status is :clear }
+    if @accepted.get(id) is some(sheet) { sheet.status is :clear | :settled }
   }
 
   // Neither sheet of a stuck pair is ever accepted, and those in the aside tray aren't stuck.
@@ -113,7 +113,7 @@ pub type Machine {
   claim every method except [load, load_stuck] { @next_to_load == old @next_to_load }
   claim every method except [load, load_stuck, refeed, reset] { @back == old @back }
   claim every method except [feed, reset] { @front == old @front }
-  claim every method except [feed, eject, reset] { @path == old @path }
+  claim every method except [feed, settle, eject, reset] { @path == old @path }
   claim every method except [reset] { @first_id == old @first_id }
   claim every method except [eject, reset] {
     every id: SheetId { @accepted.get(id) == (old @accepted).get(id) }
@@ -229,7 +229,7 @@ pub fn Machine.feed(edit self) -> Scan {
     result.id == (old @hopper).get(old @front) and @path is some(scan) and scan.value == result
   }
 
-  claim if succeeds { result.form == old @form }
+  claim if succeeds { result.form == old @form and result.verdicts.is_empty() }
   claim if succeeds and result.dragged is none {
     old @form is some(form)
       and (old @grids).get(result.id) is some(sheet)
@@ -272,6 +272,19 @@ pub fn Machine.view(self, id: SheetId, row: Int) -> View {
   @named(id).value.view(row)
 }
 
+// Records all of the decisions or none, and returns the reading as it then stands.
+pub fn Machine.settle(edit self, id: SheetId, decisions: [Decision]) -> Scan {
+  claim if succeeds {
+    old @path is some(scan) and scan.id == id and result == scan.value.settled(decisions)
+  }
+
+  claim if succeeds { @path is some(scan) and scan.value == result }
+
+  scan = @named(id).value.settled(decisions)
+  @path = Frozen.of(scan)
+  scan
+}
+
 // Moves the waiting sheet to a tray, and returns that tray. It's the one that was asked for, unless
 // the sheet has to be diverted.
 pub fn Machine.eject(edit self, id: SheetId, wanted: Tray) -> Tray {
@@ -279,12 +292,10 @@ pub fn Machine.eject(edit self, id: SheetId, wanted: Tray) -> Tray {
   claim if succeeds { @path is none }
   claim @loaded() == old @loaded()
 
-  // A sheet is accepted exactly when that's asked for and every row has been read without doubt.
+  // A sheet is accepted exactly when that's asked for and every row has been read without doubt
+  // or has been settled.
   claim if succeeds and old @path is some(scan) {
-    (result is :accepted)
-      == (wanted is :accepted
-        and scan.reading is :rows(_, rows)
-        and every row in rows { row.answer is not :ambiguous })
+    (result is :accepted) == (wanted is :accepted and scan.value.has_no_doubt())
   }
 
   // What was in the path goes to the tray that's reported, and nothing else moves.
@@ -301,7 +312,7 @@ pub fn Machine.eject(edit self, id: SheetId, wanted: Tray) -> Tray {
   claim every other: SheetId {
     if succeeds and old @path is some(scan) and is_in(old @path, other) {
       (@accepted.get(other) else @aside.get(other)) is some(sheet)
-        and sheet.status == scan.reading.status()
+        and sheet.status == scan.value.status()
         and sheet.arrival == old @arrivals + Int(other != id)
     } else {
       @accepted.get(other) == (old @accepted).get(other)
@@ -310,8 +321,8 @@ pub fn Machine.eject(edit self, id: SheetId, wanted: Tray) -> Tray {
   }
 
   scan = @named(id)
-  status = scan.reading.status()
-  tray = if status is :clear { wanted } else { Tray.aside }
+  status = scan.value.status()
+  tray = if status is :clear | :settled { wanted } else { Tray.aside }
   @path = none
   if tray is :accepted { @grids.remove(id) }
   edit sheets = if tray is :accepted { @accepted } else { @aside }

@@ -249,6 +249,65 @@ test "of callers that refeed a sheet at once, only one moves it" with scenarios 
   })
 }
 
+// Against "FORM 3:1,2,3", its first and last rows are ambiguous.
+const doubtful_sheet = "99530/00000/90920/00000/90990"
+
+fn doubtful_report(id: Int, status: Str, answers: Str, settled: Str = "") -> Text {
+  "OK sheet={id} status={status} orientation=upright answers={answers} erasures=1C,2C"
+    + if settled.is_empty() { "" } else { " settled={settled}" }
+}
+
+fn settle_and_stack_sheet_1() {
+  expect ask("FORM 3:1,2,3\nLOAD {doubtful_sheet}") == "OK\nOK sheet=1"
+  expect ask("FEED") == doubtful_report(1, "ambiguous", "?,B,?")
+  expect ask("VIEW 1 1") == "OK sheet=1 row=1 A=9 B=5 C=3"
+  expect ask("SETTLE 1 3=*") == doubtful_report(1, "ambiguous", "?,B,*", settled: "3")
+  expect ask("SETTLE 1 1=B") == doubtful_report(1, "settled", "B,B,*", settled: "1,3")
+  expect ask("SETTLE 1 1=A") == doubtful_report(1, "settled", "A,B,*", settled: "1,3")
+  expect ask_as("ann", "PATH") == doubtful_report(1, "settled", "A,B,*", settled: "1,3")
+  expect ask("STACK 1\nTRAY accepted") == "OK sheet=1 tray=accepted\nOK 1=settled"
+  expect ask("REFEED 1\nVIEW 1 1") == "ERR not_aside\nERR path_empty"
+}
+
+fn refuse_decisions_for_sheet_2() {
+  expect ask("LOAD {doubtful_sheet}\nFEED").starts_with("OK sheet=2\nOK sheet=2 ")
+  for line in ["SETTLE 2 1=C", "SETTLE 2 3=A", "SETTLE 2 1=D", "SETTLE 2 3=A 2=B"] {
+    expect ask(line) == "ERR bad_answer"
+  }
+
+  for line in ["SETTLE 2 2=B", "SETTLE 2 1=A 4=A", "VIEW 2 0", "VIEW 2 4"] {
+    expect ask(line) == "ERR bad_row"
+  }
+
+  for line in ["SETTLE 2", "SETTLE 2 1=?", "SETTLE 2 1=a", "SETTLE 2 1=A 1=A", "REFEED"] {
+    expect ask(line) == "ERR bad_arguments"
+  }
+
+  expect ask("SETTLE 1 1=A\nREFEED 2") == "ERR wrong_sheet\nERR not_aside"
+  expect ask("PATH") == doubtful_report(2, "ambiguous", "?,B,?")
+}
+
+fn refeed_sheet_2_behind_sheet_3() {
+  expect ask("SETTLE 2 1=-") == doubtful_report(2, "ambiguous", "-,B,?", settled: "1")
+  expect ask("STACK 2\nLOAD {doubtful_sheet}") == "DIVERTED sheet=2 tray=aside\nOK sheet=3"
+  expect ask("REFEED 2\nREFEED 2") == "OK sheet=2\nERR not_aside"
+  expect ask("COUNT") == "OK loaded=3 hopper=2 path=0 accepted=1 aside=0"
+  expect ask("FEED") == doubtful_report(3, "ambiguous", "?,B,?")
+  expect ask("SETTLE 3 3=C 1=-") == doubtful_report(3, "settled", "-,B,C", settled: "1,3")
+  expect ask("ASIDE 3") == "OK sheet=3 tray=aside"
+  expect ask("FEED") == doubtful_report(2, "ambiguous", "?,B,?")
+  expect ask("ASIDE 2\nTRAY aside") == "OK sheet=2 tray=aside\nOK 3=settled 2=ambiguous"
+}
+
+test "an operator settles doubtful rows, and a refused or refed sheet keeps no decision"
+    with scenarios {
+  with_server(() => {
+    settle_and_stack_sheet_1()
+    refuse_decisions_for_sheet_2()
+    refeed_sheet_2_behind_sheet_3()
+  })
+}
+
 test "a reset empties the machine, and doesn't reuse a sheet's number" with scenarios {
   with_server(() => {
     _ = ask("FORM 1:1\nLOAD 990\nLOAD 990 990\nLOAD 990\nLOAD 990")

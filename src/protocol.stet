@@ -3,6 +3,7 @@ import ./form { Form }
 import ./grid { Grid }
 import ./machine { SheetId, Tray }
 import ./refusal { Refusal }
+import ./scan { Decision, Verdict }
 
 pub type Request =
   | set_form(Form)
@@ -13,6 +14,7 @@ pub type Request =
   | eject(id: SheetId, wanted: Tray)
   | refeed(SheetId)
   | view(id: SheetId, row: Int)
+  | settle(id: SheetId, decisions: List<Decision>)
   | tray(Tray)
   | count
   | reset
@@ -35,7 +37,7 @@ pub fn parse(line: [u8]) -> Request {
   // Only RESET empties the machine.
   claim if succeeds and result is :reset { line.word_list() is ["RESET"] }
 
-  // A form or a sheet comes from all that was written for it, and only FEED feeds.
+  // A form, a sheet or a settlement comes from all that was written for it, and only FEED feeds.
   claim if succeeds and line.utf8() is some(whole) {
     written = whole.words().list()
     match result {
@@ -44,6 +46,9 @@ pub fn parse(line: [u8]) -> Request {
       :load_stuck(top, bottom) => written is ["LOAD", first, second]
         and grid.parse(first) == top
         and grid.parse(second) == bottom
+      :settle(id, decisions) => written is ["SETTLE", number, _, ..]
+        and parse_number(number) == id
+        and parse_decisions(written[2..]) == decisions
       :feed => written is ["FEED"]
       :path | :eject(_, _) | :refeed(_) | :view(_, _) | :tray(_) | :count | :reset => true
     }
@@ -61,12 +66,13 @@ pub fn parse(line: [u8]) -> Request {
     ["ASIDE", id] => :eject(parse_number(id), :aside)
     ["REFEED", id] => :refeed(parse_number(id))
     ["VIEW", id, row] => :view(parse_number(id), parse_number(row))
+    ["SETTLE", id, _, ..] => :settle(parse_number(id), parse_decisions(words[2..]))
     ["TRAY", name] => :tray(Tray.from_name(name) else fail Refusal.bad_arguments)
     ["COUNT"] => :count
     ["RESET"] => :reset
     ["FORM" | "LOAD" | "FEED" | "PATH" | "STACK" | "ASIDE" | "TRAY" | "COUNT" | "RESET", ..] =>
       fail Refusal.bad_arguments
-    ["REFEED" | "VIEW", ..] => fail Refusal.bad_arguments
+    ["REFEED" | "VIEW" | "SETTLE", ..] => fail Refusal.bad_arguments
     else => fail Refusal.unknown_command
   }
 }
@@ -74,3 +80,24 @@ pub fn parse(line: [u8]) -> Request {
 fn parse_number(word: Str) -> Int { word.parse_digits(10) else fail Refusal.bad_arguments }
 
 fn parse_grid(word: Str) -> Grid { grid.parse(word) else fail Refusal.bad_grid }
+
+fn parse_decisions(words: [Str]) -> List<Decision> {
+  var decisions = List<Decision>(), rows = Set<Int>()
+  for word in words {
+    (number, answer) = word.cut('=')
+    row = parse_number(number)
+    if not rows.add(row) { fail Refusal.bad_arguments }
+    decisions.push(Decision { row, verdict: parse_verdict(answer else fail Refusal.bad_arguments) })
+  }
+
+  decisions
+}
+
+fn parse_verdict(word: Str) -> Verdict {
+  match word.bytes {
+    ['-'] => :blank
+    ['*'] => :void
+    [letter] if letter is 'A'..='Z' => :choice(letter - 'A')
+    else => fail Refusal.bad_arguments
+  }
+}

@@ -10,13 +10,14 @@ pub type Orientation = upright | upside_down
 
 pub type Reading = rows(orientation: Orientation, rows: List<Row>) | unreadable(Fault)
 
-// Only a clear sheet has been read with confidence.
-pub type Status = clear | ambiguous | unreadable(Fault)
+// Only a clear sheet has been read with confidence. A settled one has had a person's help.
+pub type Status = clear | ambiguous | settled | unreadable(Fault)
 
 pub fn Reading.status(self) -> Status {
   claim match result {
     :clear => self is :rows(_, rows) and every row in rows { row.answer is not :ambiguous }
     :ambiguous => self is :rows(_, rows) and any row in rows { row.answer is :ambiguous }
+    :settled => false
     :unreadable(fault) => self == :unreadable(fault)
   }
 

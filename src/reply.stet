@@ -2,7 +2,7 @@
 import ./bubbles { Answer, Row }
 import ./machine { Counts, SheetId }
 import ./reader { Status }
-import ./scan as scans { Scan, View }
+import ./scan as scans { Scan, Verdict, View }
 
 pub fn counts(all: Counts) -> Text {
   "OK loaded={all.loaded} hopper={all.hopper} path={all.path}"
@@ -18,14 +18,15 @@ pub fn tray(sheets: [(SheetId, Status)]) -> Text {
 pub fn scan(fed: Scan) -> Text {
   details = match fed.reading {
     :rows(orientation, rows) =>
-      " orientation={orientation.name} answers={answers(rows)} erasures={erasures(rows)}"
+      " orientation={orientation.name} answers={answers(rows, fed.verdicts)}"
+        + " erasures={erasures(rows)}{settled_rows(fed.verdicts)}"
     :unreadable(:timing_count(expected, found)) => " expected={expected} found={found}"
     :unreadable(:stray_ink(line)) => " line={line}"
     :unreadable(_) => ""
   }
 
   dragged = if fed.dragged is some(below) { " with={below}" } else { "" }
-  "OK sheet={fed.id} status={status_word(fed.reading.status())}{dragged}{details}"
+  "OK sheet={fed.id} status={status_word(fed.status())}{dragged}{details}"
 }
 
 pub fn view(id: SheetId, row: Int, shown: View) -> Text {
@@ -41,6 +42,7 @@ pub fn view(id: SheetId, row: Int, shown: View) -> Text {
 table status_word(status: Status) -> Str {
   :clear                           => "clear"
   :ambiguous                       => "ambiguous"
+  :settled                         => "settled"
   :unreadable(:double_feed)        => "double_feed"
   :unreadable(:both_edges)         => "both_edges"
   :unreadable(:smudged_timing)     => "smudged_timing"
@@ -50,7 +52,21 @@ table status_word(status: Status) -> Str {
   :unreadable(:stray_ink(_))       => "stray_ink"
 }
 
-fn answers(rows: [Row]) -> Text { rows.map(row => answer_symbol(row.answer)).join(",") }
+fn answers(rows: [Row], verdicts: Map<Int, Verdict>) -> Text {
+  symbols = List.filled_by(rows.size, at => match verdicts.get(at + 1) {
+    none => answer_symbol(rows[at].answer)
+    some(:choice(bubble)) => letter(bubble)
+    some(:blank) => "-"
+    some(:void) => "*"
+  })
+
+  symbols.join(",")
+}
+
+fn settled_rows(verdicts: Map<Int, Verdict>) -> Text {
+  if verdicts.is_empty() { return "" }
+  " settled={verdicts.keys().sorted().map(row => "{row}").join(",")}"
+}
 
 fn answer_symbol(answer: Answer) -> Text {
   match answer {

@@ -1,10 +1,16 @@
-// One feed of a sheet: what the machine read, and what an operator can see of it.
+// One feed of a sheet: what the machine read, and what an operator has decided.
 import ./bubbles { Bubble }
 import ./form { Form }
 import ./grid { Grid, Span }
 import ./machine { SheetId }
-import ./reader { Reading }
+import ./reader { Reading, Status }
 import ./refusal { Refusal }
+
+// A person's answer. It's a type apart from the machine's, so that neither can pass for the other.
+pub type Verdict = choice(Size) | blank | void
+
+// In this module rows count from 1, as they do for callers.
+pub data Decision { row: Int, verdict: Verdict }
 
 // A sheet that has been fed, any that it dragged along, and what was read.
 pub type Scan {
@@ -12,12 +18,19 @@ pub type Scan {
   pub readonly dragged: SheetId?,
   pub readonly form: Frozen<Form>,  // The one that was in force at the feed.
   pub readonly sheet: Frozen<Grid>,
-  pub readonly reading: Reading,
+  pub readonly reading: Reading,  // The machine's own, which no decision changes.
+  pub readonly verdicts: Map<Int, Verdict> = Map(),  // By row.
 }
   claim if @dragged is none {
     @reading == reader.read_sheet(@form.value, @sheet.value)
   } else {
     @reading is :unreadable(:double_feed)
+  }
+
+  // A person's answer stands only in a row that was read as `?`, and is never a clean or erased
+  // bubble.
+  claim every row: Int {
+    if @verdicts.get(row) is some(verdict) { @refusal_of(Decision { row, verdict }) is none }
   }
 
 // The cells of one row's bubbles, and the columns that each covers.
@@ -37,7 +50,6 @@ pub fn Scan.new(
   Scan { id, dragged, form, sheet, reading }
 }
 
-// Rows count from 1, as they do for callers.
 pub fn Scan.view(self, row: Int) -> View {
   claim match @reading {
     :unreadable(_) => fails Refusal.unreadable
@@ -53,4 +65,57 @@ pub fn Scan.view(self, row: Int) -> View {
   if not (1 <= row <= rows.size) { fail Refusal.bad_row }
   cells = reader.judged_cells(@form.value, @sheet.value)
   View { bubbles: cells[row - 1], columns: @form.rows[row - 1] }
+}
+
+// For claims: README.md's rule for one decision.
+spec fn Scan.refusal_of(self, decision: Decision) -> Refusal? {
+  :rows(_, rows) = @reading else return :unreadable
+  if rows.get(decision.row - 1)?.answer is not some(:ambiguous) { return :bad_row }
+  :choice(chosen) = decision.verdict else return none
+  cells = reader.judged_cells(@form.value, @sheet.value)[decision.row - 1]
+  if chosen < cells.size and any cell in cells[chosen] { cell >= 4 } { none } else { :bad_answer }
+}
+
+// The same scan, with these decisions added to its own or in place of them.
+pub fn Scan.settled(self, decisions: [Decision]) -> Scan {
+  :rows(_, rows) = @reading else fail Refusal.unreadable
+  cells = reader.judged_cells(@form.value, @sheet.value)
+  var verdicts = copy @verdicts
+  for Decision { row, verdict } in decisions {
+    if not (1 <= row <= rows.size and rows[row - 1].answer is :ambiguous) { fail Refusal.bad_row }
+    if verdict is :choice(chosen) {
+      bubble = cells[row - 1].get(chosen) else fail Refusal.bad_answer
+      if not bubbles.has_pencil(bubble) { fail Refusal.bad_answer }
+    }
+
+    verdicts[row] = verdict
+  }
+
+  Scan { ..self, verdicts }
+}
+
+// For claims: there's no fault, and every row that was read as `?` has been settled.
+pub spec fn Scan.has_no_doubt(self) -> Bool {
+  @reading is :rows(_, rows)
+    and every at, row in rows { row.answer is not :ambiguous or @verdicts.has(at + 1) }
+}
+
+pub fn Scan.status(self) -> Status {
+  claim match result {
+    :clear => @has_no_doubt() and every row: Int { not @verdicts.has(row) }
+    :settled => @has_no_doubt() and any row: Int { @verdicts.has(row) }
+    :ambiguous => @reading is :rows(_, _) and not @has_no_doubt()
+    :unreadable(fault) => @reading == :unreadable(fault)
+  }
+
+  status = @reading.status()
+  if status is :ambiguous and @reading is :rows(_, rows) {
+    for at, row in rows {
+      if row.answer is :ambiguous and not @verdicts.has(at + 1) { return :ambiguous }
+    }
+
+    return :settled
+  }
+
+  status
 }

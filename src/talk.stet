@@ -61,6 +61,10 @@ fn respond(request: Request) -> Text {
   claim before Machine.feed(_) { request is :feed }
   claim before Machine.eject(_, id, wanted) { request == :eject(id, wanted) }
   claim before Machine.refeed(_, id) { request == :refeed(id) }
+  claim before Machine.settle(_, id, decisions) {
+    request is :settle(named, written) and named == id and written == decisions
+  }
+
   claim before Machine.reset(_) { request is :reset }
 
   // A request is refused, or is carried out. So a pair is never loaded as two single sheets.
@@ -74,6 +78,7 @@ fn respond(request: Request) -> Text {
       :eject(_, _) => Machine.eject returned _
       :refeed(_) => Machine.refeed returned _
       :view(id, row) => Machine.view(id: id, row: row) returned _
+      :settle(_, _) => Machine.settle returned _
       :tray(tray) => Machine.contents(tray: tray) returned _
       :count => Machine.counts returned _
       :reset => Machine.reset returned _
@@ -107,6 +112,8 @@ fn respond(request: Request) -> Text {
     }
     :view(id, row) =>
       reply.view(id, row, shared_state.read(Scanner, scanner => scanner.view(id, row)))
+    :settle(id, decisions) =>
+      reply.scan(shared_state.change(Scanner, (scanner, _) => scanner.settle(id, decisions)))
     :tray(tray) => reply.tray(shared_state.read(Scanner, scanner => scanner.contents(tray)))
     :count => reply.counts(shared_state.read(Scanner, scanner => scanner.counts()))
     :reset => {

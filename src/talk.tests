@@ -292,6 +292,8 @@ test "a pair comes apart in the aside tray, and each sheet is then read from its
     ("LOAD 9900 0909", "OK sheet=4 with=5"),
     ("FEED", "OK sheet=4 status=double_feed with=5"),
     ("VIEW 4 1", "ERR unreadable"),
+    ("SETTLE 4 1=A", "ERR unreadable"),
+    ("SETTLE 5 1=A", "ERR wrong_sheet"),
     ("VIEW 5 1", "ERR wrong_sheet"),
     ("STACK 4", "DIVERTED sheet=4 tray=aside"),
     ("REFEED 5", "OK sheet=5"),
@@ -312,6 +314,7 @@ test "a refed sheet is read afresh, against the form that's then in force" {
     ("FORM 1:1,2", "OK"),
     ("LOAD 9900/0000/9090", "OK sheet=6"),
     ("FEED", "OK sheet=6 status=timing_count expected=1 found=2"),
+    ("SETTLE 6 1=A", "ERR unreadable"),
     ("STACK 6", "DIVERTED sheet=6 tray=aside"),
     ("REFEED 6", "OK sheet=6"),
     ("FEED", "OK sheet=6 status=timing_count expected=1 found=2"),
@@ -319,6 +322,7 @@ test "a refed sheet is read afresh, against the form that's then in force" {
     ("REFEED 6", "OK sheet=6"),
     ("FORM 2:1,2", "OK"),
     ("FEED", "OK sheet=6 status=clear orientation=upright answers=A,B erasures=none"),
+    ("SETTLE 6 1=A", "ERR bad_row"),
     ("STACK 6", "OK sheet=6 tray=accepted"),
   ])
 }
@@ -337,7 +341,7 @@ test "a refeed isn't a load, so a full machine doesn't refuse it" {
   ])
 }
 
-test "a row is shown upright, by the form that its sheet was read with" {
+test "a row is shown and settled upright, by the form that its sheet was read with" {
   start_at(7)
   check([
     ("FORM 2:1-2,4-5", "OK"),
@@ -346,6 +350,25 @@ test "a row is shown upright, by the form that its sheet was read with" {
     ("FORM 1:1", "OK"),
     ("VIEW 7 1", "OK sheet=7 row=1 A=02/00 B=99/88"),
     ("VIEW 7 2", "OK sheet=7 row=2 A=98/79 B=00/45"),
+    (
+      "SETTLE 7 2=B",
+      "OK sheet=7 status=settled orientation=upside_down answers=B,B erasures=1A settled=2",
+    ),
+  ])
+}
+
+test "a SETTLE gets the first refusal that applies" {
+  word = each("1", "1=", "=A", "1=AB", "1==", "1=A=", "-1=A", "x=A", "1=@", "1=[", "1=É", "09=A")
+  check([
+    ("SETTLE", "ERR bad_arguments"),
+    ("SETTLE x 1=A", "ERR bad_arguments"),
+    ("SETTLE 1 9=A {word}", "ERR bad_arguments"),
+    ("SETTLE 1 0=Z", "ERR path_empty"),
+    ("FORM 2:1,2", "OK"),
+    ("LOAD 9990", "OK sheet=1"),
+    ("FEED", "OK sheet=1 status=timing_count expected=2 found=1"),
+    ("SETTLE 2 0=Z", "ERR wrong_sheet"),
+    ("SETTLE 1 0=Z", "ERR unreadable"),
   ])
 }
 
@@ -538,7 +561,7 @@ test "the machine agrees with plain lists of sheets" (steps: List<Step>) {
 }
 
 test "any request gets a reply of one line" (command: Text, blocks: List<Text>, bytes: List<u8>) {
-  word = each("FORM", "LOAD", "STACK", "TRAY", "REFEED", "VIEW", command)
+  word = each("FORM", "LOAD", "STACK", "TRAY", "REFEED", "VIEW", "SETTLE 1", command)
   expect not ask("{word} {blocks.join(" ")}").has('\n')
   _ = protocol.parse(bytes) catch _ { return }
 }
