@@ -308,6 +308,38 @@ test "an operator settles doubtful rows, and a refused or refed sheet keeps no d
   })
 }
 
+test "operators who settle at once each have their decision kept" with scenarios {
+  with_server(() => {
+    _ = ask("FORM 3:1,2,3\nLOAD {doubtful_sheet}\nFEED")
+    replies = simulate(only: [], () => {
+      tasks.map(["1=A", "3=C"], decision => ask_as(decision, "SETTLE 1 {decision}"))
+    })
+
+    both = doubtful_report(1, "settled", "A,B,C", settled: "1,3")
+    expect replies == [doubtful_report(1, "ambiguous", "A,B,?", settled: "1"), both]
+      or replies == [both, doubtful_report(1, "ambiguous", "?,B,C", settled: "3")]
+    expect ask("PATH") == both
+  })
+}
+
+test "a sheet that's settled and stacked at once is accepted only if the decisions came first"
+    with scenarios {
+  with_server(() => {
+    _ = ask("FORM 3:1,2,3\nLOAD {doubtful_sheet}\nFEED")
+    replies = simulate(only: [], () => {
+      tasks.map_index(2, i => ask_as("caller-{i}", ["SETTLE 1 1=A 3=C", "STACK 1"][i]))
+    })
+
+    trays = ask("TRAY accepted\nTRAY aside")
+    if replies[0] == "ERR path_empty" {
+      expect replies[1] == "DIVERTED sheet=1 tray=aside" and trays == "OK\nOK 1=ambiguous"
+    } else {
+      expect replies[0] == doubtful_report(1, "settled", "A,B,C", settled: "1,3")
+      expect replies[1] == "OK sheet=1 tray=accepted" and trays == "OK 1=settled\nOK"
+    }
+  })
+}
+
 test "a reset empties the machine, and doesn't reuse a sheet's number" with scenarios {
   with_server(() => {
     _ = ask("FORM 1:1\nLOAD 990\nLOAD 990 990\nLOAD 990\nLOAD 990")

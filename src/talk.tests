@@ -413,6 +413,105 @@ test "each row of any sheet is shown as it was drawn, whichever way up it's fed"
   expect ask("PATH") == report
 }
 
+// What's drawn of one SETTLE. Rows 0 and 4, and bubble D, aren't on the sheet.
+type RowNumber = Int where 0 <= it <= 4
+
+table Symbol | text: Str {
+  a          | "A"
+  b          | "B"
+  c          | "C"
+  d          | "D"
+  blank      | "-"
+  void       | "*"
+}
+
+type Ruling = (RowNumber, Symbol)
+type Sitting = settle(Ruling) | settle_two(Ruling, Ruling) | settle_the_rest | refeed
+
+// An operator's desk, with a sheet of three rows in the path.
+type Desk { questions: [Question; 3], first_report: Text, decided: [Symbol?; 3] = [none; 3] }
+
+fn Desk.refusal(self, rulings: [Ruling]) -> Str? {
+  if Set.of(rulings.map(((row, _)) => row)).size < rulings.size { return "bad_arguments" }
+  for (row, symbol) in rulings {
+    if row is 0 | 4 or @questions[row - 1].answer() != "?" { return "bad_row" }
+    if symbol is :d { return "bad_answer" }
+    if symbol is :a | :b | :c and @questions[row - 1].darkness()[Int(symbol)] <= 3 {
+      return "bad_answer"
+    }
+  }
+
+  none
+}
+
+fn Desk.answers(self) -> List<Text> {
+  List.filled_by(3, at => @decided[at]?.text else @questions[at].answer())
+}
+
+fn Desk.settled(self) -> List<Text> {
+  [1, 2, 3].filter(row => @decided[row - 1] is not none).map(row => "{row}")
+}
+
+fn Desk.status(self) -> Str {
+  if @answers().has("?") {
+    "ambiguous"
+  } else if @settled().is_empty() {
+    "clear"
+  } else {
+    "settled"
+  }
+}
+
+fn Desk.report(self) -> Text {
+  [_, _, _, orientation, _, erasures] = @first_report.words().list() else panic("it has rows")
+  settled = if @settled().is_empty() { "" } else { " settled={@settled().join(",")}" }
+  "OK sheet=1 status={@status()} {orientation} answers={@answers().join(",")} {erasures}{settled}"
+}
+
+fn Desk.settle(edit self, rulings: [Ruling]) {
+  response = ask("SETTLE 1 {rulings.map(((row, symbol)) => "{row}={symbol.text}").join(" ")}")
+  if @refusal(rulings) is some(reason) {
+    expect response == "ERR {reason}"
+  } else {
+    for (row, symbol) in rulings { @decided[row - 1] = symbol }
+    expect response == @report()
+  }
+}
+
+test "any decisions are recorded or refused as they are at a plain desk" (
+  paper: Paper,
+  questions: [Question; 3],
+  sittings: List<Sitting>,
+) {
+  expect ask("FORM 3:2,4-5,6") == "OK"
+  expect ask("LOAD {print_sheet(paper, questions)}") == "OK sheet=1"
+  var desk = Desk { questions, first_report: ask("FEED") }
+  for sitting in sittings {
+    match sitting {
+      :settle(only) => desk.settle([only])
+      :settle_two(first, second) => desk.settle([first, second])
+      :settle_the_rest => for row in reverse 1..4 {
+        for symbol in Symbol.all {
+          if desk.answers()[row - 1] == "?" { desk.settle([(row, symbol)]) }
+        }
+      }
+      :refeed => {
+        expect ask("ASIDE 1") == "OK sheet=1 tray=aside"
+        expect ask("TRAY aside") == "OK 1={desk.status()}"
+        expect ask("REFEED 1") == "OK sheet=1"
+        expect ask("FEED") == desk.first_report
+        desk.decided = [none; 3]
+      }
+    }
+
+    expect ask("PATH") == desk.report()
+  }
+
+  (word, tray) = if desk.answers().has("?") { ("DIVERTED", "aside") } else { ("OK", "accepted") }
+  expect ask("STACK 1") == "{word} sheet=1 tray={tray}"
+  expect ask("TRAY {tray}") == "OK 1={desk.status()}"
+}
+
 // ## The paper path
 
 table Layout | blocks: Str {
