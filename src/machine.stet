@@ -74,13 +74,12 @@ pub type Machine {
   // A stuck pair is two neighbors, which move together, and are never read.
   claim every id: SheetId {
     if @stuck_to.get(id) is some(below) {
-      below == id + 1 and below < @next_to_load and not @stuck_to.has(below)
+      @first_id <= id and below == id + 1 and below < @next_to_load and not @stuck_to.has(below)
     }
   }
-  claim every turn: Turn {
-    if @hopper.get(turn) is some(id) {
-      (not @stuck_to.has(id) or @hopper.get(turn + 1) == id + 1)
-        and (not @stuck_to.has(id - 1) or @hopper.get(turn - 1) == id - 1)
+  claim every turn in @front..@back {
+    if @hopper.get(turn) is some(id) and @stuck_to.get(id) is some(below) {
+      @hopper.get(turn + 1) == below
     }
   }
   claim if @path is some(scan) {
@@ -374,8 +373,20 @@ pub fn Machine.contents(self, tray: Tray) -> List<(SheetId, Status)> {
   }
 
   sheets = if tray is :accepted { @accepted } else { @aside }
-  var ids = sheets.keys()
+  var ids = List<SheetId>()
+  for id in @first_id..@next_to_load {
+    invariant every other: SheetId { ids.has(other) == (other < id and sheets.has(other)) }
+    invariant ids.all_distinct(each => each)
+
+    if sheets.has(id) { ids.push(id) }
+  }
+
+  spec keys = ids
   ids.sort_by_int(id => sheets.at(id).arrival)
+  proof permutation_distinct(ids, keys, id => id)
+  prove every id: SheetId { ids.has(id) == sheets.has(id) }
+  prove every at in 1..ids.size { ids[at - 1] != ids[at] }
+  prove every at in 1..ids.size { sheets.at(ids[at - 1]).arrival <= sheets.at(ids[at]).arrival }
   ids.map(id => (id, sheets.at(id).status))
 }
 

@@ -68,22 +68,18 @@ fn respond(request: Request) -> Text {
   claim before Machine.reset(_) { request is :reset }
 
   // A request is refused, or is carried out. So a pair is never loaded as two single sheets.
-  claim if succeeds {
-    match request {
-      :set_form(_) => Machine.set_form returned _
-      :load(_) => Machine.load returned _
-      :load_stuck(_, _) => Machine.load_stuck returned _
-      :feed => Machine.feed returned _
-      :path => Machine.waiting returned _
-      :eject(_, _) => Machine.eject returned _
-      :refeed(_) => Machine.refeed returned _
-      :view(id, row) => Machine.view(id: id, row: row) returned _
-      :settle(_, _) => Machine.settle returned _
-      :tray(tray) => Machine.contents(tray: tray) returned _
-      :count => Machine.counts returned _
-      :reset => Machine.reset returned _
-    }
-  }
+  claim if succeeds and request is :set_form(_) { Machine.set_form returned _ }
+  claim if succeeds and request is :load(_) { Machine.load returned _ }
+  claim if succeeds and request is :load_stuck(_, _) { Machine.load_stuck returned _ }
+  claim if succeeds and request is :feed { Machine.feed returned _ }
+  claim if succeeds and request is :path { Machine.waiting returned _ }
+  claim if succeeds and request is :eject(_, _) { Machine.eject returned _ }
+  claim if succeeds and request is :refeed(_) { Machine.refeed returned _ }
+  claim if succeeds and request is :view(id, row) { Machine.view(id: id, row: row) returned _ }
+  claim if succeeds and request is :settle(_, _) { Machine.settle returned _ }
+  claim if succeeds and request is :tray(tray) { Machine.contents(tray: tray) returned _ }
+  claim if succeeds and request is :count { Machine.counts returned _ }
+  claim if succeeds and request is :reset { Machine.reset returned _ }
 
   match request {
     :set_form(form) => {
