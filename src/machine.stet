@@ -268,6 +268,12 @@ pub fn Machine.view(self, id: SheetId, row: Int) -> View {
     @path is some(scan) and scan.id == id and result == scan.value.view(row)
   }
 
+  claim succeeds
+    == (@path is some(scan)
+      and scan.id == id
+      and scan.reading is :rows(_, rows)
+      and 1 <= row <= rows.size)
+
   @named(id).value.view(row)
 }
 
@@ -278,6 +284,11 @@ pub fn Machine.settle(edit self, id: SheetId, decisions: [Decision]) -> Scan {
   }
 
   claim if succeeds { @path is some(scan) and scan.value == result }
+  claim succeeds
+    == (old @path is some(scan)
+      and scan.id == id
+      and scan.reading is :rows(_, _)
+      and every decision in decisions { scan.value.refusal_of(decision) is none })
 
   scan = @named(id).value.settled(decisions)
   @path = Frozen.of(scan)

@@ -81,7 +81,29 @@ fn parse_number(word: Str) -> Int { word.parse_digits(10) else fail Refusal.bad_
 
 fn parse_grid(word: Str) -> Grid { grid.parse(word) else fail Refusal.bad_grid }
 
+spec fn spells(symbol: [u8], verdict: Verdict) -> Bool {
+  symbol is [byte] and match verdict {
+    :choice(bubble) => bubble < 26 and byte == 'A' + bubble
+    :blank => byte == '-'
+    :void => byte == '*'
+  }
+}
+
 fn parse_decisions(words: [Str]) -> List<Decision> {
+  // Each word gives one decision, and no row is named twice.
+  claim if succeeds {
+    result.size == words.size and result.all_distinct(each => each.row)
+  }
+
+  claim if succeeds {
+    every at, decision in result {
+      (number, answer) = words[at].cut('=')
+      parsed_int(number) == decision.row
+        and answer is some(symbol)
+        and spells(symbol, decision.verdict)
+    }
+  }
+
   var decisions = List<Decision>(), rows = Set<Int>()
   for word in words {
     (number, answer) = word.cut('=')

@@ -138,6 +138,14 @@ pub fn judged_cells(form: Form, sheet: Grid) -> List<List<Bubble>> {
     }
   }
 
+  // These very cells give the answers and the erasures that were reported.
+  claim if read_sheet(form, sheet) is :rows(_, rows) {
+    every at, row in rows {
+      bubbles.is_right_answer(row.answer, result[at])
+        and row.erasures == bubbles.erasures_in(result[at])
+    }
+  }
+
   upright = if orientation_of(sheet) is some(:upright) { sheet } else { sheet.turned() }
   marks = timing.dark_runs(upright.left_edge())
   List.filled_by(marks.size, at => form.rows[at].map(columns => upright.patch(marks[at], columns)))

@@ -68,7 +68,7 @@ pub fn Scan.view(self, row: Int) -> View {
 }
 
 // For claims: README.md's rule for one decision.
-spec fn Scan.refusal_of(self, decision: Decision) -> Refusal? {
+pub spec fn Scan.refusal_of(self, decision: Decision) -> Refusal? {
   :rows(_, rows) = @reading else return :unreadable
   if rows.get(decision.row - 1)?.answer is not some(:ambiguous) { return :bad_row }
   :choice(chosen) = decision.verdict else return none
@@ -76,12 +76,50 @@ spec fn Scan.refusal_of(self, decision: Decision) -> Refusal? {
   if chosen < cells.size and any cell in cells[chosen] { cell >= 4 } { none } else { :bad_answer }
 }
 
+spec fn verdict_after(decisions: [Decision], row: Int, before: Verdict?) -> Verdict? {
+  last = decisions.last() else return before
+  if last.row == row {
+    last.verdict
+  } else {
+    verdict_after(decisions[..decisions.size - 1], row, before)
+  }
+}
+
 // The same scan, with these decisions added to its own or in place of them.
 pub fn Scan.settled(self, decisions: [Decision]) -> Scan {
+  // It's refused for a fault, or else for the leftmost decision that's wrong, and for nothing else.
+  claim if @reading is :unreadable(_) {
+    fails Refusal.unreadable
+  } else if decisions.find_where(each => @refusal_of(each) is not none) is some(at) {
+    fails Refusal(reason) and reason == @refusal_of(decisions[at])
+  } else {
+    succeeds
+  }
+
+  // Each row that's named gets its last decision, and nothing else changes.
+  claim if succeeds {
+    every row: Int {
+      result.verdicts.get(row) == verdict_after(decisions, row, @verdicts.get(row))
+    }
+  }
+
+  claim if succeeds {
+    result.id == @id
+      and result.dragged == @dragged
+      and result.form == @form
+      and result.sheet == @sheet
+      and result.reading == @reading
+  }
+
   :rows(_, rows) = @reading else fail Refusal.unreadable
   cells = reader.judged_cells(@form.value, @sheet.value)
   var verdicts = copy @verdicts
-  for Decision { row, verdict } in decisions {
+  for at, Decision { row, verdict } in decisions {
+    invariant every done in 0..at { @refusal_of(decisions[done]) is none }
+    invariant every any_row: Int {
+      verdicts.get(any_row) == verdict_after(decisions[..at], any_row, @verdicts.get(any_row))
+    }
+
     if not (1 <= row <= rows.size and rows[row - 1].answer is :ambiguous) { fail Refusal.bad_row }
     if verdict is :choice(chosen) {
       bubble = cells[row - 1].get(chosen) else fail Refusal.bad_answer
@@ -118,4 +156,16 @@ pub fn Scan.status(self) -> Status {
   }
 
   status
+}
+
+// The harm: a person overrules the machine, revives what the candidate rubbed out, or has their
+// work taken for the machine's.
+pub proof fn a_decision_is_harmless(scan: Scan, row: Int) {
+  claim if scan.verdicts.get(row) is some(verdict) {
+    scan.status() is not :clear
+      and scan.reading is :rows(_, rows)
+      and 1 <= row <= rows.size
+      and rows[row - 1].answer is :ambiguous
+      and (if verdict is :choice(chosen) { not rows[row - 1].erasures.has(chosen) })
+  }
 }
