@@ -29,6 +29,18 @@ pub fn check(socket: net.Conn, request: Str, expected: Str) {
 // 64 by 256, with one row.
 pub fn large_sheet() -> Text { "99{"0".repeat(62)}{"/{"0".repeat(64)}".repeat(255)}" }
 
+// Loads large sheets until one is refused, and returns how many were taken.
+pub fn fill_memory(socket: net.Conn) -> Int {
+  request = "LOAD {large_sheet()}"
+  var loaded = 0
+  loop {
+    reply = ask(socket, request)
+    if reply == "ERR full" { return loaded }
+    if not reply.starts_with("OK sheet=") { panic("a load got {reply}") }
+    loaded += 1
+  }
+}
+
 pub fn stop(take server: exec.Child) {
   // On Windows, :term is a kill.
   stopped = exec.stop(server, :term, 10s)

@@ -5,7 +5,7 @@ import exec
 import net
 import settings
 import tasks
-import ./built_server { ask, check, large_sheet }
+import ./built_server { check, fill_memory }
 
 const callers = 6                                    // 16 MB has room for 8 connections.
 const memory_limits: List<Setting> = ["16M", "24M"]  // No server can be given less than 16 MB.
@@ -20,18 +20,6 @@ const mixes: List<Mix> = [
   Mix { accepted: 8_300, aside: 8_300 },
   Mix { accepted: 16_400, aside: 2_100 },
 ]
-
-// Returns how many sheets were taken.
-fn fill_memory(socket: net.Conn) -> Int {
-  request = "LOAD {large_sheet()}"
-  var loaded = 0
-  loop {
-    reply = ask(socket, request)
-    if reply == "ERR full" { return loaded }
-    if not reply.starts_with("OK sheet=") { panic("a load got {reply}") }
-    loaded += 1
-  }
-}
 
 fn stack_clear(socket: net.Conn, id: Int) {
   check(socket, "FEED", "OK sheet={id} status=clear orientation=upright answers=A erasures=none")

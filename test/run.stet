@@ -76,6 +76,29 @@ fn feed_spilled_sheets(socket: net.Conn, first_id: Int) {
   check(socket, "TRAY aside", "OK {first_id}=ambiguous {id}=stray_ink")
 }
 
+// The largest sheet that a person has to settle in full, and the row with the most cells.
+fn settle_largest_sheets(socket: net.Conn, first_id: Int) {
+  ink = "{"9".repeat(52)}{"0".repeat(11)}"
+  check(socket, "FORM {largest_form()}", "OK")
+  check(socket, "LOAD {List.filled(rows, "9{ink}/0{ink}").join("/")}", "OK sheet={first_id}")
+  _ = ask(socket, "FEED")
+  too_many = List.filled_by(9_500, at => "{at + 1}=Z").join(" ")  // Nearly the longest line.
+  check(socket, "SETTLE {first_id} {too_many}", "ERR bad_row")
+  decisions = List.filled_by(rows, at => "{rows - at}=Z").join(" ")
+  answers = List.filled(rows, "Z").join(",")
+  settled = List.filled_by(rows, at => "{at + 1}").join(",")
+  reading = "orientation=upright answers={answers} erasures=none settled={settled}"
+  check(socket, "SETTLE {first_id} {decisions}", "OK sheet={first_id} status=settled {reading}")
+  check(socket, "STACK {first_id}", "OK sheet={first_id} tray=accepted")
+
+  id = first_id + 1
+  cells = "12".repeat(31)
+  check(socket, "FORM 1:1-62", "OK")
+  check(socket, "LOAD {List.filled(256, "9{cells}0").join("/")}", "OK sheet={id}")
+  _ = ask(socket, "FEED")
+  check(socket, "VIEW {id} 1", "OK sheet={id} row=1 A={List.filled(256, cells).join("/")}")
+}
+
 fn main() {
   port = settings.port("PORT") else panic("PORT isn't set")
   server = built_server.start(port)
@@ -88,5 +111,6 @@ fn main() {
   check(socket, "LOAD {largest_sheet()} {largest_sheet()}", "OK sheet=20001 with=20002")
   check(socket, "RESET", "OK")
   feed_spilled_sheets(socket, 20_003)
+  settle_largest_sheets(socket, 20_005)
   built_server.stop(server)
 }
