@@ -25,10 +25,6 @@ None.
   another, as at a wide gap between sections, or one mark is more than twice as thick as another, the
   sheet is diverted as `uneven_timing`.
 - A sheet with an ambiguous row is diverted, unless every such row has been settled.
-- A refed sheet keeps its number and its grid, isn't a new load, and is read afresh with no decisions.
-- A pair comes apart in the aside tray, and either sheet can then be refed alone.
-- A tray lists its sheets in the order that they last arrived, with a pair's top sheet first.
-- VIEW and SETTLE go by the form that the sheet was read with. A refused SETTLE records nothing.
 - A sheet or row number is written as for STACK. So `01` names the same row as `1`, and a number with
   a sign, or of 2^63 or more, is `bad_arguments`.
 - The machine always waits for a command. If that's to stack a sheet that it couldn't read, it sets

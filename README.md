@@ -2,7 +2,8 @@
 A simulated mark-reading scanner, for testing an exam board's intake software over TCP. Callers say
 where the bubbles lie, and load the hopper with made-up sheets. The machine feeds one at a time,
 lines up its rows from the timing marks, returns the reading, and waits to be told to stack the
-sheet or set it aside. Any sheet that it can't read with confidence is diverted.
+sheet or set it aside. Any sheet that it can't read with confidence is diverted. A diverted sheet can
+be fed again, and an operator can settle its doubtful rows.
 
     stet build
     tmp/main --listen 127.0.0.1:7000
@@ -29,6 +30,16 @@ Connect with any TCP client, such as `nc 127.0.0.1 7000`. The lines marked `>` a
     DIVERTED sheet=2 tray=aside
     > COUNT
     OK loaded=2 hopper=0 path=0 accepted=1 aside=1
+    > REFEED 2
+    OK sheet=2
+    > FEED
+    OK sheet=2 status=ambiguous orientation=upside_down answers=?,C erasures=none
+    > VIEW 2 1
+    OK sheet=2 row=1 A=9 B=7 C=0
+    > SETTLE 2 1=A
+    OK sheet=2 status=settled orientation=upside_down answers=A,C erasures=none settled=1
+    > STACK 2
+    OK sheet=2 tray=accepted
 
 ## Sheets and forms
 A **sheet** is a grid of digits, from 0 for clean paper to 9 for black, with `/` between its lines.
@@ -83,10 +94,13 @@ is there a reply to a line that's never finished, which isn't run.
 | `LOAD grid grid` | `OK sheet=N with=M` | Loads two sheets stuck together, which will double feed |
 | `FEED` | `OK sheet=N status=…` | Moves the front sheet into the path, and reads it |
 | `PATH` | `OK sheet=N status=…` | Repeats the reading of the sheet in the path |
-| `STACK N` | `OK sheet=N tray=accepted` | Stacks the sheet in the path, if it's `clear` |
+| `STACK N` | `OK sheet=N tray=accepted` | Stacks the sheet in the path, if it's `clear` or `settled` |
 | | `DIVERTED sheet=N tray=aside` | Otherwise sets it aside |
 | `ASIDE N` | `OK sheet=N tray=aside` | Sets aside the sheet in the path |
-| `TRAY accepted`, `TRAY aside` | `OK N=status …` | Lists a tray, oldest first |
+| `REFEED N` | `OK sheet=N` | Moves a sheet from the aside tray to the back of the hopper |
+| `VIEW N ROW` | `OK sheet=N row=ROW A=… B=…` | Shows a row of the sheet in the path |
+| `SETTLE N ROW=ANSWER…` | `OK sheet=N status=…` | Records decisions for the sheet in the path |
+| `TRAY accepted`, `TRAY aside` | `OK N=status …` | Lists a tray, in the order that its sheets last arrived |
 | `COUNT` | `OK loaded=… hopper=… path=… accepted=… aside=…` | Counts the sheets |
 | `RESET` | `OK` | Takes away the form and every sheet |
 
@@ -94,7 +108,8 @@ is there a reply to a line that's never finished, which isn't run.
 |-|-|-|
 | `clear` | `orientation=… answers=… erasures=…` | Every row has an answer or is blank |
 | `ambiguous` | the same | At least one row is `?` |
-| `double_feed` | `with=M` | Two sheets are in the path. A command for N moves both |
+| `settled` | the same | Every row that was `?` has been settled |
+| `double_feed` | `with=M` | Two sheets are in the path. STACK N or ASIDE N moves both |
 | `both_edges` | | Both edges have a cell of 4 or more, so either end could be the top |
 | `smudged_timing` | | The timing track has a cell of 4 or 5 |
 | `timing_count` | `expected=… found=…` | The count of timing marks isn't the form's |
@@ -104,12 +119,37 @@ is there a reply to a line that's never finished, which isn't run.
 
 A refused request changes nothing, and gets `ERR` and one word: `bad_arguments`, `bad_grid`,
 `bad_form`, `no_form`, `hopper_empty`, `path_occupied`, `path_empty`, `wrong_sheet` (N isn't the
-sheet in the path) or `full` (20,000 sheets have been loaded since the last reset, or memory is
-short). After `unknown_command`, `line_too_long` (over 64 KiB) or `overloaded`, the server closes
-the connection. A hopper full of the largest sheets takes about 450 MB.
+sheet in the path), `not_aside`, `unreadable`, `bad_row`, `bad_answer` or `full` (20,000 sheets have
+been loaded since the last reset, or memory is short). After `unknown_command`, `line_too_long` (over
+64 KiB) or `overloaded`, the server closes the connection. 20,000 of the largest sheets take about
+460 MB, whether they're in the hopper or the aside tray.
 
 A caller may send requests ahead of their replies, but has to keep reading as it sends. The server
 stops reading while its replies are backed up, and cuts the caller off after 60 seconds of that.
+
+## A second pass
+**REFEED** gets `not_aside` for any sheet that isn't in the aside tray. The sheet keeps its number, its
+grid and which way up it lies. It isn't a new load, so it's never refused as `full`. Its next FEED
+reads it afresh against the form then in force, without any earlier decisions. A pair comes apart in
+the aside tray, where its top sheet is listed first. Either can be refed, and is then fed alone.
+
+**VIEW** gives the cells that each bubble was judged from, upright, with `/` between lines, as in
+`A=98/79 B=00/45`. Rows count from 1.
+
+**SETTLE** takes one or more decisions, in any order, for rows that the machine read as `?`. An ANSWER
+is the letter of a bubble that's a mark or is doubtful, `-` for no answer, or `*` for a void row. A
+later SETTLE may add decisions or replace them, and none moves the sheet. Decisions stand in
+`answers=`, and the reading then ends with their rows in rising order, as in `settled=1,3`, even
+while it's still `ambiguous`. PATH gives the same reading.
+
+VIEW and SETTLE go by the form that the sheet was read with. They give the first of these refusals
+that applies, and a refused SETTLE records none of its decisions:
+1. `bad_arguments`: an argument is missing, extra or malformed, or a row is named twice. A well-formed
+   ANSWER is one capital letter, `-` or `*`.
+2. `path_empty` or `wrong_sheet`.
+3. `unreadable`: the sheet has a fault, including a double feed.
+4. For the leftmost decision that's wrong, or VIEW's row: `bad_row` if there's no such row or it can't
+   be settled, and else `bad_answer`.
 
 ## What's proved
 **Reading a sheet**
@@ -118,9 +158,9 @@ stops reading while its replies are backed up, and cuts the caller off after 60 
 - A sheet gets the first fault that it has, from `both_edges` to `stray_ink` in the table above, and
   its rows are read exactly when it has none. So one with a smudged or uneven timing track or the
   wrong count of marks is never read.
-- A sheet with stray ink is never read, so it's never accepted. If that's its only fault, it's
-  reported with the first such line. That line is in no row and has a dark cell that isn't a spill,
-  so spills and faint ink alone are never taken for stray ink.
+- A sheet with stray ink is never read, so it's never accepted from that feed. If that's its only
+  fault, it's reported with the first such line. That line is in no row and has a dark cell that isn't
+  a spill, so spills and faint ink alone are never taken for stray ink.
 - Each bubble is judged from the cells where its columns cross its row's timing mark, with each cell
   counted once.
 - A row has an answer exactly when one bubble is a mark and no other has a cell above 3, and is
@@ -128,25 +168,41 @@ stops reading while its replies are backed up, and cuts the caller off after 60 
   never spoils one. A row lists all of its erasures, and nothing else.
 - A sheet gives the same rows, or the same fault and line, whichever way up it's fed.
 
+**Settling it**
+- VIEW gets any row of a sheet that was read, with the very cells that gave its answer and erasures.
+- A decision stands only in a row that the machine read as ambiguous, and is never a clean or erased
+  bubble. A sheet that has one is never `clear`, and the machine's own reading is kept unchanged.
+- The sheet in the path takes a SETTLE exactly when it was read and every decision is allowed. Each
+  row that's named then has its decision, and the others keep theirs.
+- Each decision is parsed from its own word, and no row is named twice.
+- Both commands go by the form that the sheet was read with, and every feed begins with no decisions.
+
 **Moving it**
-- A sheet is accepted exactly when it's to be stacked and its rows were read with none ambiguous.
-- A pair stays stuck until a reset. It's fed as a double feed, and neither sheet is ever accepted.
+- A sheet is accepted exactly when it's to be stacked, its latest feed had no fault, and every
+  ambiguous row from that feed has been settled.
+- A pair stays stuck until it's set aside or there's a reset. It's fed as a double feed, and neither
+  sheet is accepted while it's stuck.
+- A sheet can be refed exactly when it's in the aside tray. It goes to the back of the hopper, stuck
+  to no other, and isn't counted as a load.
 - Every sheet loaded since the last reset is in exactly one of the hopper, the path and the trays,
-  and the machine's counts of them add up. A tray's list has each of its sheets once, in order, with
-  the status that it had in the path.
-- Sheets are fed in the order that they were loaded, unaltered, and are read against the latest form.
-  A reading doesn't change while it waits in the path. Only FORM and RESET change the form.
+  and the machine's counts of them add up. A tray's list has each of its sheets once, in the order
+  that they last arrived, with the status that it had in the path.
+- Sheets are fed in the order that they were loaded or refed, unaltered, and are read against the
+  latest form. Only SETTLE changes a reading while it waits in the path. Only FORM and RESET change
+  the form.
 - A sheet goes to a tray only when it's in the path and a STACK or ASIDE line names it, or the sheet
-  that dragged it. Only RESET takes sheets away, and no number is used twice.
+  that dragged it. It leaves the aside tray only by a REFEED line that names it, or a reset. Only
+  RESET takes sheets away, and no number is used twice.
 - A request reads or changes the machine in one step at most, and nothing else changes it. A command
   that the machine refuses changes nothing.
 - A line is parsed whole, and isn't run again once it has succeeded. A request that isn't refused is
-  carried out. Only a FEED line feeds, and a LOAD or FORM line is parsed from all of its arguments,
-  in order.
+  carried out. Only a FEED line feeds, and a LOAD, FORM or SETTLE line is parsed from all of its
+  arguments, in order.
 
 **Where the proofs stop**
 - They end at the machine's answer. The wording of a reply is only tested, including its letters and
-  its row numbers.
+  its row numbers. So it's only tested that each decision is shown in `answers=` and listed in
+  `settled=`, and that VIEW breaks a bubble's cells into the right lines.
 - That a form has the rows and columns that were written is only tested. So is the rest of parsing a
   line, that a valid one is taken and answered, and that a LOAD adds its sheets just once.
 - Which `ERR` word a refusal gets is only tested.
@@ -155,15 +211,17 @@ stops reading while its replies are backed up, and cuts the caller off after 60 
 - They rely on the library to run each step alone and keep its result. Callers that act at once are
   tested, and so are the time limits, the longest line and the closing of HTTP, TLS and STUN
   connections. The 60 seconds for a caller that doesn't read are the library's, and have no test here.
-- They say nothing of memory. That a sheet which was taken can still be stacked and listed when
-  memory is short is only tested.
+- They say nothing of memory. That a sheet which was taken can still be stacked, refed and listed
+  when memory is short is only tested.
 - They don't rule out a panic. Indexes and sums that the compiler can't prove safe are checked at run
   time, and a panic in a request ends only that connection.
 
-The tests include generated sheets, forms and damaged tracks, and plain models of stray ink and of
-the paper path. The scripts in test/ run the built server with a full hopper of the largest sheets,
-and with too little memory for large sheets or for a mix of sizes.
+The tests include generated sheets, forms and damaged tracks, and plain models of stray ink, of an
+operator's decisions and of the paper path. The scripts in test/ run the built server with a full
+hopper of the largest sheets, and with too little memory for large sheets, for a mix of sizes or for
+a second pass.
 
 ## The code
 In src/, `grid` and `form` are the inputs. `timing`, `bubbles`, `stray` and `reader` read a sheet,
-and `machine` moves it. `protocol`, `reply` and `talk` speak to callers.
+`scan` holds that reading and an operator's decisions, and `machine` moves the sheet. `protocol`,
+`reply` and `talk` speak to callers.
