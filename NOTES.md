@@ -1,7 +1,14 @@
 # Notes
 
 ## Open questions
-None.
+- **What should `keep` do if the form has changed by the sheet's next feed?** The ticket has every
+  kept decision stand, but the new form may read its row without doubt, put its letter on a clean or
+  erased bubble or on none, or give the sheet a fault. Rule 9 forbids a decision there, so that one is
+  dropped, and the others stand. Two things are for the owner to confirm:
+  - A dropped decision is gone, even if the old form comes back. So one feed under the wrong form can
+    cost an operator all of a sheet's decisions.
+  - A decision is a row and a letter. If the new form moves that letter to another bubble that has
+    pencil, it still stands, as the ticket says, though the operator chose it under the old form.
 
 ## Rules that must always hold
 1. No answer is guessed. The machine reads a row with two marks, or with a mark that might be an
@@ -19,12 +26,17 @@ None.
    diverts a sheet. The two edge columns have their own rules.
 9. A person's answer never passes for the machine's. It stands only in a row that was read as `?`, is
    never a clean or erased bubble, and is always listed in `settled=`. Such a sheet is never `clear`.
+10. A kept decision goes only with the sheet that it was made for, however many sheets wait in the
+    hopper or the aside tray.
+11. Decisions are carried to a feed only if the REFEED for that feed said `keep`.
 
 ## Other rules
 - Rows must be evenly spaced and of like height. If one step between timing marks is at least twice
   another, as at a wide gap between sections, or one mark is more than twice as thick as another, the
   sheet is diverted as `uneven_timing`.
 - A sheet with an ambiguous row is diverted, unless every such row has been settled.
+- `REFEED N keep` carries the decisions that the sheet had when it was last set aside to its next
+  feed, where each stands if SETTLE would take it. A plain `REFEED N` discards them for good.
 - A sheet or row number is written as for STACK. So `01` names the same row as `1`, and a number with
   a sign, or of 2^63 or more, is `bad_arguments`.
 - The machine always waits for a command. If that's to stack a sheet that it couldn't read, it sets
