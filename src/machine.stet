@@ -4,7 +4,7 @@ import ./form { Form }
 import ./grid { Grid }
 import ./reader { Status }
 import ./refusal { Refusal }
-import ./scan as scans { Decision, Scan, View }
+import ./scan as scans { Decision, Scan, Verdict, View }
 
 const max_sheets = 20_000  // Between one reset and the next.
 
@@ -36,6 +36,7 @@ pub type Machine {
   accepted: Table<SheetId, Stacked> = Table(),
   aside: Table<SheetId, Stacked> = Table(),
   arrivals: Int = 0,
+  kept: Table<SheetId, Map<Int, Verdict>> = Table(),  // The decisions of sheets between feeds.
 }
   // No sheet is lost or counted twice.
   claim @hopper.size() + count_in(@path) + @accepted.size() + @aside.size()
@@ -154,6 +155,7 @@ fn Machine.visit_tables(edit self, edit visitor: Visitor) {
   @stuck_to.visit(edit visitor)
   @accepted.visit(edit visitor)
   @aside.visit(edit visitor)
+  @kept.visit(edit visitor)
 }
 
 pub fn new() -> SharedState<Machine> { shared_state.new(Machine {}, Machine.visit_tables) }
@@ -228,7 +230,8 @@ pub fn Machine.feed(edit self) -> Scan {
     result.id == (old @hopper).get(old @front) and @path is some(scan) and scan.value == result
   }
 
-  claim if succeeds { result.form == old @form and result.verdicts.is_empty() }
+  claim if succeeds { result.form == old @form }
+  claim if succeeds and not (old @kept).has(result.id) { result.verdicts.is_empty() }
   claim if succeeds and result.dragged is none {
     old @form is some(form)
       and (old @grids).get(result.id) is some(sheet)
@@ -238,7 +241,12 @@ pub fn Machine.feed(edit self) -> Scan {
   if @path is not none { fail Refusal.path_occupied }
   form = @form else fail Refusal.no_form
   id = @hopper.get(@front) else fail Refusal.hopper_empty
-  scan = Scan(id, @stuck_to.get(id), form, @grids.at(id))
+  var scan = Scan(id, @stuck_to.get(id), form, @grids.at(id))
+  if @kept.get(id) is some(earlier) {
+    scan = scan.resumed(earlier)
+    @kept.remove(id)
+  }
+
   @hopper.remove(@front)
   if scan.dragged is not none { @hopper.remove(@front + 1) }
   @path = Frozen.of(scan)
@@ -335,6 +343,7 @@ pub fn Machine.eject(edit self, id: SheetId, wanted: Tray) -> Tray {
   tray = if status is :clear | :settled { wanted } else { Tray.aside }
   @path = none
   if tray is :accepted { @grids.remove(id) }
+  if tray is :aside and not scan.verdicts.is_empty() { @kept.put(id, scan.verdicts) }
   edit sheets = if tray is :accepted { @accepted } else { @aside }
   sheets.put(id, Stacked { status, arrival: @arrivals })
   @arrivals += 1
@@ -348,7 +357,7 @@ pub fn Machine.eject(edit self, id: SheetId, wanted: Tray) -> Tray {
 }
 
 // Moves a sheet from the aside tray to the back of the hopper, where it's stuck to no other.
-pub fn Machine.refeed(edit self, id: SheetId) {
+pub fn Machine.refeed(edit self, id: SheetId, keeps_decisions: Bool) {
   claim if (old @aside).has(id) { succeeds } else { fails Refusal.not_aside }
   claim if succeeds { @hopper.get(old @back) == id and @back == old @back + 1 }
   claim if succeeds {
@@ -358,6 +367,7 @@ pub fn Machine.refeed(edit self, id: SheetId) {
   claim every other: SheetId { other == id or @aside.get(other) == (old @aside).get(other) }
 
   if not @aside.has(id) { fail Refusal.not_aside }
+  if not keeps_decisions { @kept.remove(id) }
   @aside.remove(id)
   @hopper.put(@back, id)
   @back += 1

@@ -12,7 +12,7 @@ pub type Request =
   | feed
   | path
   | eject(id: SheetId, wanted: Tray)
-  | refeed(SheetId)
+  | refeed(id: SheetId, keeps_decisions: Bool)
   | view(id: SheetId, row: Int)
   | settle(id: SheetId, decisions: List<Decision>)
   | tray(Tray)
@@ -27,8 +27,13 @@ pub fn parse(line: [u8]) -> Request {
       and parsed_int(number) == id
   }
 
-  claim if succeeds and result is :refeed(id) {
-    line.word_list() is ["REFEED", number] and parsed_int(number) == id
+  // Its decisions are kept exactly when the line says `keep`.
+  claim if succeeds and result is :refeed(id, keeps_decisions) {
+    if keeps_decisions {
+      line.word_list() is ["REFEED", number, "keep"] and parsed_int(number) == id
+    } else {
+      line.word_list() is ["REFEED", number] and parsed_int(number) == id
+    }
   }
 
   // Two grids on a line are never loaded as anything but a stuck pair.
@@ -50,7 +55,7 @@ pub fn parse(line: [u8]) -> Request {
         and parse_number(number) == id
         and parse_decisions(written[2..]) == decisions
       :feed => written is ["FEED"]
-      :path | :eject(_, _) | :refeed(_) | :view(_, _) | :tray(_) | :count | :reset => true
+      :path | :eject(_, _) | :refeed(_, _) | :view(_, _) | :tray(_) | :count | :reset => true
     }
   }
 
@@ -64,7 +69,8 @@ pub fn parse(line: [u8]) -> Request {
     ["PATH"] => :path
     ["STACK", id] => :eject(parse_number(id), :accepted)
     ["ASIDE", id] => :eject(parse_number(id), :aside)
-    ["REFEED", id] => :refeed(parse_number(id))
+    ["REFEED", id] => :refeed(parse_number(id), keeps_decisions: false)
+    ["REFEED", id, "keep"] => :refeed(parse_number(id), keeps_decisions: true)
     ["VIEW", id, row] => :view(parse_number(id), parse_number(row))
     ["SETTLE", id, _, ..] => :settle(parse_number(id), parse_decisions(words[2..]))
     ["TRAY", name] => :tray(Tray.from_name(name) else fail Refusal.bad_arguments)

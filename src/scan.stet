@@ -1,5 +1,5 @@
 // One feed of a sheet: what the machine read, and what an operator has decided.
-import ./bubbles { Bubble }
+import ./bubbles { Bubble, Row }
 import ./form { Form }
 import ./grid { Grid, Span }
 import ./machine { SheetId }
@@ -114,22 +114,35 @@ pub fn Scan.settled(self, decisions: [Decision]) -> Scan {
   :rows(_, rows) = @reading else fail Refusal.unreadable
   cells = reader.judged_cells(@form.value, @sheet.value)
   var verdicts = copy @verdicts
-  for at, Decision { row, verdict } in decisions {
+  for at, decision in decisions {
     invariant every done in 0..at { @refusal_of(decisions[done]) is none }
     invariant every any_row: Int {
       verdicts.get(any_row) == verdict_after(decisions[..at], any_row, @verdicts.get(any_row))
     }
 
-    if not (1 <= row <= rows.size and rows[row - 1].answer is :ambiguous) { fail Refusal.bad_row }
-    if verdict is :choice(chosen) {
-      bubble = cells[row - 1].get(chosen) else fail Refusal.bad_answer
-      if not bubbles.has_pencil(bubble) { fail Refusal.bad_answer }
-    }
-
-    verdicts[row] = verdict
+    if objection_to(decision, rows, cells) is some(reason) { fail reason }
+    verdicts[decision.row] = decision.verdict
   }
 
   Scan { ..self, verdicts }
+}
+
+// The same scan, with the decisions from its sheet's last feed. The form may have changed since, so
+// any that SETTLE would now refuse are dropped.
+pub fn Scan.resumed(take self, earlier: Map<Int, Verdict>) -> Scan {
+  :rows(_, rows) = @reading else return self
+  cells = reader.judged_cells(@form.value, @sheet.value)
+  verdicts =
+    earlier.filter((row, verdict) => objection_to(Decision { row, verdict }, rows, cells) is none)
+  Scan { ..self, verdicts }
+}
+
+fn objection_to(decision: Decision, rows: [Row], cells: [List<Bubble>]) -> Refusal? {
+  Decision { row, verdict } = decision
+  if not (1 <= row <= rows.size and rows[row - 1].answer is :ambiguous) { return :bad_row }
+  :choice(chosen) = verdict else return none
+  bubble = cells[row - 1].get(chosen) else return :bad_answer
+  if bubbles.has_pencil(bubble) { none } else { :bad_answer }
 }
 
 // For claims: there's no fault, and every row that was read as `?` has been settled.

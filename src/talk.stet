@@ -60,7 +60,7 @@ fn respond(request: Request) -> Text {
   claim before Machine.load_stuck(_, top, bottom) { request == :load_stuck(top, bottom) }
   claim before Machine.feed(_) { request is :feed }
   claim before Machine.eject(_, id, wanted) { request == :eject(id, wanted) }
-  claim before Machine.refeed(_, id) { request == :refeed(id) }
+  claim before Machine.refeed(_, id, keeps_decisions) { request == :refeed(id, keeps_decisions) }
   claim before Machine.settle(_, id, decisions) {
     request is :settle(named, written) and named == id and written == decisions
   }
@@ -74,7 +74,7 @@ fn respond(request: Request) -> Text {
   claim if succeeds and request is :feed { Machine.feed returned _ }
   claim if succeeds and request is :path { Machine.waiting returned _ }
   claim if succeeds and request is :eject(_, _) { Machine.eject returned _ }
-  claim if succeeds and request is :refeed(_) { Machine.refeed returned _ }
+  claim if succeeds and request is :refeed(_, _) { Machine.refeed returned _ }
   claim if succeeds and request is :view(id, row) { Machine.view(id: id, row: row) returned _ }
   claim if succeeds and request is :settle(_, _) { Machine.settle returned _ }
   claim if succeeds and request is :tray(tray) { Machine.contents(tray: tray) returned _ }
@@ -102,8 +102,8 @@ fn respond(request: Request) -> Text {
       tray = shared_state.change(Scanner, (scanner, _) => scanner.eject(id, wanted))
       "{if tray == wanted { "OK" } else { "DIVERTED" }} sheet={id} tray={tray.name}"
     }
-    :refeed(id) => {
-      shared_state.change(Scanner, (scanner, _) => scanner.refeed(id))
+    :refeed(id, keeps_decisions) => {
+      shared_state.change(Scanner, (scanner, _) => scanner.refeed(id, keeps_decisions))
       "OK sheet={id}"
     }
     :view(id, row) =>

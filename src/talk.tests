@@ -327,6 +327,48 @@ test "a refed sheet is read afresh, against the form that's then in force" {
   ])
 }
 
+// Against "FORM 3:1,2,3", this sheet's first and last rows are ambiguous.
+fn refeed_with_decisions(decisions: Str) {
+  for line in ["FORM 3:1,2,3", "LOAD 99530/00000/90920/00000/90990", "FEED"] { _ = ask(line) }
+  expect ask("SETTLE 1 {decisions}").starts_with("OK sheet=1 status=settled ")
+  check([("ASIDE 1", "OK sheet=1 tray=aside"), ("REFEED 1 keep", "OK sheet=1")])
+}
+
+test "after a change of form, a kept decision stands only where SETTLE would take it" {
+  (decisions, form, status, details) = each(
+    // Row 1 is now read without doubt, and then so is row 3.
+    ("1=B 3=*", "1:1,3 2:1,2,3", "settled", "A,B,* erasures=1B,2C settled=3"),
+    ("1=- 3=*", "3:1,3", "clear", "A,-,B erasures=1B,2B"),
+    // Row 1 is still in doubt, but its B is now an erasure, or isn't there.
+    ("1=B 3=C", "1:2,3 2:1,2,3", "ambiguous", "?,B,C erasures=1B,2C settled=3"),
+    ("1=B 3=C", "1:2 2:1,2,3", "ambiguous", "?,B,C erasures=2C settled=3"),
+    // Row 2 comes into doubt.
+    ("1=A 3=C", "1:1,2,3 1:2-3 1:1,2,3", "ambiguous", "A,?,C erasures=1C settled=1,3"),
+    // Row 3's B moves to another bubble that has pencil.
+    ("1=A 3=B", "2:1,2,3 1:2,3", "settled", "A,B,B erasures=1C,2C settled=1,3"),
+  )
+  refeed_with_decisions(decisions)
+  (word, tray) = if status == "ambiguous" { ("DIVERTED", "aside") } else { ("OK", "accepted") }
+  check([
+    ("FORM {form}", "OK"),
+    ("FEED", "OK sheet=1 status={status} orientation=upright answers={details}"),
+    ("STACK 1", "{word} sheet=1 tray={tray}"),
+  ])
+}
+
+test "a feed with a fault drops the kept decisions, and they don't come back with the form" {
+  (form, fault) = each(("2:1,2,3", "timing_count expected=2 found=3"), ("3:1,2,4", "too_narrow"))
+  refeed_with_decisions("1=A 3=C")
+  check([
+    ("FORM {form}", "OK"),
+    ("FEED", "OK sheet=1 status={fault}"),
+    ("STACK 1", "DIVERTED sheet=1 tray=aside"),
+    ("FORM 3:1,2,3", "OK"),
+    ("REFEED 1 keep", "OK sheet=1"),
+    ("FEED", "OK sheet=1 status=ambiguous orientation=upright answers=?,B,? erasures=1C,2C"),
+  ])
+}
+
 test "a refeed isn't a load, so a full machine doesn't refuse it" {
   start_at(8)
   expect ask("FORM 1:1,2") == "OK"
