@@ -375,6 +375,24 @@ test "a sheet that's refed with `keep` has its own last decisions, and no others
   })
 }
 
+test "of a REFEED and a REFEED with `keep` at once, the one that moves the sheet has its way"
+    with scenarios {
+  with_server(() => {
+    _ = ask("FORM 3:1,2,3\nLOAD {doubtful_sheet}\nFEED\nSETTLE 1 1=B\nASIDE 1")
+    replies = simulate(only: [], () => {
+      tasks.map_index(2, i => ask_as("caller-{i}", ["REFEED 1 keep", "REFEED 1"][i]))
+    })
+
+    if replies[0] == "OK sheet=1" {
+      expect replies[1] == "ERR not_aside"
+      expect ask("FEED") == doubtful_report(1, "ambiguous", "B,B,?", settled: "1")
+    } else {
+      expect replies == ["ERR not_aside", "OK sheet=1"]
+      expect ask("FEED") == doubtful_report(1, "ambiguous", "?,B,?")
+    }
+  })
+}
+
 test "operators who settle at once each have their decision kept" with scenarios {
   with_server(() => {
     _ = ask("FORM 3:1,2,3\nLOAD {doubtful_sheet}\nFEED")

@@ -468,7 +468,7 @@ table Symbol | text: Str {
 }
 
 type Ruling = (RowNumber, Symbol)
-type Sitting = settle(Ruling) | settle_two(Ruling, Ruling) | settle_the_rest | refeed
+type Sitting = settle(Ruling) | settle_two(Ruling, Ruling) | settle_the_rest | refeed | keep
 
 // An operator's desk, with a sheet of three rows in the path.
 type Desk { questions: [Question; 3], first_report: Text, decided: [Symbol?; 3] = [none; 3] }
@@ -544,6 +544,10 @@ test "any decisions are recorded or refused as they are at a plain desk" (
         expect ask("FEED") == desk.first_report
         desk.decided = [none; 3]
       }
+      :keep => {
+        check([("ASIDE 1", "OK sheet=1 tray=aside"), ("REFEED 1 keep", "OK sheet=1")])
+        expect ask("FEED") == desk.report()
+      }
     }
 
     expect ask("PATH") == desk.report()
@@ -552,6 +556,41 @@ test "any decisions are recorded or refused as they are at a plain desk" (
   (word, tray) = if desk.answers().has("?") { ("DIVERTED", "aside") } else { ("OK", "accepted") }
   expect ask("STACK 1") == "{word} sheet=1 tray={tray}"
   expect ask("TRAY {tray}") == "OK 1={desk.status()}"
+}
+
+test "under any new form, a kept sheet reads as a copy that's given each decision afresh" (
+  seed: u64,
+) {
+  var rng = random.new(seed)
+  for round in 0..10 {
+    (id, copy_id) = (2 * round + 1, 2 * round + 2)
+    sheet = draw_inked(edit rng).wiped()
+    grid = sheet.grid(rng.below(2) == 0)
+    for line in ["FORM {sheet.form()}", "LOAD {grid}", "FEED"] { _ = ask(line) }
+    var decisions = List<Text>()
+    for _ in 0..20 {
+      decision = "{rng.between(1, sheet.rows.size)}={Symbol.all[rng.below(Symbol.all.size)].text}"
+      if ask("SETTLE {id} {decision}").starts_with("OK ") {
+        decisions.retain(earlier => earlier[0] != decision[0])
+        decisions.push(decision)
+      }
+    }
+
+    var redrawn = copy sheet
+    for edit row in redrawn.rows {
+      if rng.below(2) == 0 { row.bubbles = draw_bubbles(edit rng) }
+    }
+
+    for line in ["ASIDE {id}", "FORM {redrawn.form()}", "LOAD {grid}", "FEED"] { _ = ask(line) }
+    for decision in decisions { _ = ask("SETTLE {copy_id} {decision}") }
+    report = ask("PATH").replace("OK sheet={copy_id} ", "OK sheet={id} ")
+    check([
+      ("ASIDE {copy_id}", "OK sheet={copy_id} tray=aside"),
+      ("REFEED {id} keep", "OK sheet={id}"),
+      ("FEED", report),
+      ("RESET", "OK"),
+    ])
+  }
 }
 
 // ## The paper path
@@ -584,14 +623,22 @@ type Step =
   | stack
   | aside
   | stack_another
-  | refeed(Few)  // Counts from the top of the aside tray's list.
+  | settle(Symbol)                // Row 1 of the sheet in the path.
+  | refeed(at: Few, keeps: Bool)  // Counts from the top of the aside tray's list.
   | refeed_all_others
   | set_form(Layout)
   | reset(next_form: Layout?)
 
-data Loaded { id: Int, batch: Batch }
-data Fed { id: Int, batch: Batch, status: Text, report: Text }
-data Listed { id: Int, batch: Batch, status: Text }
+data Loaded { id: Int, batch: Batch, decided: Symbol? = none }
+data Fed { id: Int, batch: Batch, status: Text, report: Text, decided: Symbol? = none }
+data Listed { id: Int, batch: Batch, status: Text, decided: Symbol? }
+
+// An ambiguous sheet, once its first row has been decided.
+fn settled_sheet(id: Int, symbol: Symbol) -> Fed {
+  report = "OK sheet={id} status=settled orientation=upright answers={symbol.text},B,-"
+    + " erasures=none settled=1"
+  Fed { id, batch: :ambiguous, status: "settled", report, decided: symbol }
+}
 
 type Model {
   next_id: Int = 1,
@@ -615,13 +662,16 @@ fn Model.take_step(edit self, step: Step) {
     :stack => @eject("STACK")
     :aside => @eject("ASIDE")
     :stack_another => expect ask("STACK {(@path?.id else 0) + 1}").starts_with("ERR ")
-    :refeed(at) => if at < @aside.size {
-      Listed { id, batch, .. } = @aside.remove(at)
-      expect ask("REFEED {id}") == "OK sheet={id}"
-      @hopper.push(Loaded { id, batch })
+    :settle(symbol) => @settle(symbol)
+    :refeed(at, keeps) => if at < @aside.size {
+      Listed { id, batch, decided, .. } = @aside.remove(at)
+      expect ask("REFEED {id}{if keeps { " keep" } else { "" }}") == "OK sheet={id}"
+      @hopper.push(Loaded { id, batch, decided: if keeps { decided } else { none } })
     }
     :refeed_all_others => for id in 0..=@next_id {
-      if @aside.all(sheet => sheet.id != id) { expect ask("REFEED {id}") == "ERR not_aside" }
+      if @aside.all(sheet => sheet.id != id) {
+        check([("REFEED {id}", "ERR not_aside"), ("REFEED {id} keep", "ERR not_aside")])
+      }
     }
     :set_form(layout) => @set_form(layout)
     :reset(next_form) => {
@@ -644,25 +694,43 @@ fn Model.feed(edit self) {
     none => expect report == "ERR no_form"
     _ if @hopper.is_empty() => expect report == "ERR hopper_empty"
     some(layout) => {
-      Loaded { id, batch } = @hopper.remove(0)
+      Loaded { id, batch, decided } = @hopper.remove(0)
       status = status_against(layout, batch)
-      expect report.starts_with("OK sheet={id} status={status}")
-      @path = Fed { id, batch, status, report }
+      if status == "ambiguous" and decided is some(symbol) {
+        @path = settled_sheet(id, symbol)
+        expect report == @path?.report
+      } else {
+        expect report.starts_with("OK sheet={id} status={status}")
+        expect not report.contains("settled")
+        @path = Fed { id, batch, status, report }
+      }
     }
   }
 }
 
+fn Model.settle(edit self, symbol: Symbol) {
+  id = @path?.id else 1
+  response = ask("SETTLE {id} 1={symbol.text}")
+  if @path is some(fed) and fed.status is "ambiguous" | "settled" and symbol is not :c | :d {
+    @path = settled_sheet(id, symbol)
+    expect response == @path?.report
+  } else {
+    expect response.starts_with("ERR ")
+  }
+}
+
 fn Model.eject(edit self, command: Str) {
-  Fed { id, batch, status, .. } = @path.take() else {
+  Fed { id, batch, status, decided, .. } = @path.take() else {
     expect ask("{command} 1") == "ERR path_empty"
     return
   }
 
   // A pair comes apart, and each of its sheets has the grid of a clear one.
   alone = if batch is :double_feed { Batch.clear } else { batch }
-  entries = List.filled_by(batch.sheets, at => Listed { id: id + at, batch: alone, status })
+  entries =
+    List.filled_by(batch.sheets, at => Listed { id: id + at, batch: alone, status, decided })
   response = ask("{command} {id}")
-  if command == "STACK" and status == "clear" {
+  if command == "STACK" and status is "clear" | "settled" {
     expect response == "OK sheet={id} tray=accepted"
     @accepted.append(entries)
   } else {
@@ -675,17 +743,8 @@ fn listing(tray: [Listed]) -> Text {
   "OK{tray.map(sheet => " {sheet.id}={sheet.status}").join("")}"
 }
 
-test "the machine agrees with plain lists of sheets" (steps: List<Step>) {
-  var model = Model {}
-  if each(true, false) { model.set_form(:three_rows) }
-
-  // Random steps seldom leave several sheets aside, so some runs begin that way.
-  var opening = List<Step>()
-  if each(false, true) {
-    for batch in Batch.all { opening.extend([:load(batch), :feed, :aside]) }
-  }
-
-  for step in opening + steps {
+fn check_against_model(edit model: Model, steps: [Step]) {
+  for step in steps {
     model.take_step(step)
     expect ask("PATH") == (model.path?.report else "ERR path_empty")
     expect ask("TRAY accepted") == listing(model.accepted)
@@ -699,6 +758,33 @@ test "the machine agrees with plain lists of sheets" (steps: List<Step>) {
       "aside={model.aside.size}",
     ]
   }
+}
+
+test "the machine agrees with plain lists of sheets" (steps: List<Step>) {
+  var model = Model {}
+  if each(true, false) { model.set_form(:three_rows) }
+
+  // Random steps seldom leave several sheets aside, so some runs begin that way.
+  var opening = List<Step>()
+  if each(false, true) {
+    for batch in Batch.all { opening.extend([:load(batch), :feed, :aside]) }
+  }
+
+  check_against_model(edit model, opening + steps)
+}
+
+test "decisions stay with their own sheets, as they do in plain lists" (
+  rounds: List<(Few, Bool, Step)>,
+) {
+  var model = Model {}, steps: List<Step> = [:set_form(:three_rows)]
+  for symbol in [Symbol.a, :b, :blank, :void] {
+    steps.extend([:load(:ambiguous), :feed, :settle(symbol), :aside])
+  }
+
+  // Two sheets wait in the hopper and two in the aside tray, and they keep going round.
+  steps.extend([:refeed(0, true), :refeed(1, true)])
+  for (at, keeps, step) in rounds { steps.extend([:refeed(at, keeps), :feed, step, :aside]) }
+  check_against_model(edit model, steps)
 }
 
 test "any request gets a reply of one line" (command: Text, blocks: List<Text>, bytes: List<u8>) {
