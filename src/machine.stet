@@ -4,7 +4,7 @@ import ./form { Form }
 import ./grid { Grid }
 import ./reader { Status }
 import ./refusal { Refusal }
-import ./scan as scans { Decision, Scan, Verdict, View }
+import ./scan as scans { Decision, Kept, Scan, View }
 
 const max_sheets = 20_000  // Between one reset and the next.
 
@@ -18,6 +18,10 @@ type Turn = Int
 
 pub type Tray = accepted | aside
 
+// `kept` is the decisions that it was last set aside with, unless a REFEED has discarded them. They
+// have no table of their own, since that would have to grow after the last load that memory allows.
+data Sheet { grid: Frozen<Grid>, kept: Kept = [] }
+
 // A sheet in a tray. `arrival` is how many sheets had come to either tray before it.
 data Stacked { status: Status, arrival: Int }
 
@@ -27,7 +31,7 @@ pub type Machine {
   form: Frozen<Form>? = none,
   first_id: SheetId = 1,  // The first number since the last reset.
   next_to_load: SheetId = 1,
-  grids: Table<SheetId, Frozen<Grid>> = Table(),  // Of the sheets that may yet be fed.
+  sheets: Table<SheetId, Sheet> = Table(),  // Those that may yet be fed.
   hopper: Table<Turn, SheetId> = Table(),
   front: Turn = 0,
   back: Turn = 0,  // Just past the last sheet.
@@ -36,7 +40,6 @@ pub type Machine {
   accepted: Table<SheetId, Stacked> = Table(),
   aside: Table<SheetId, Stacked> = Table(),
   arrivals: Int = 0,
-  kept: Table<SheetId, Map<Int, Verdict>> = Table(),  // The decisions of sheets between feeds.
 }
   // No sheet is lost or counted twice.
   claim @hopper.size() + count_in(@path) + @accepted.size() + @aside.size()
@@ -54,7 +57,7 @@ pub type Machine {
 
   // A sheet has its grid until it's accepted.
   claim every id: SheetId {
-    @grids.has(id) == (@first_id <= id < @next_to_load and not @accepted.has(id))
+    @sheets.has(id) == (@first_id <= id < @next_to_load and not @accepted.has(id))
   }
 
   // The sheets in a tray came one at a time, and before any that's still to come.
@@ -86,7 +89,7 @@ pub type Machine {
   claim if @path is some(scan) {
     scan.dragged == @stuck_to.get(scan.id)
       and (scan.dragged is none or scan.reading is :unreadable(:double_feed))
-      and scan.sheet == @grids.get(scan.id)
+      and scan.sheet == @sheets.get(scan.id)?.grid
       and every id: SheetId { @stuck_to.get(id) != scan.id }
   }
 
@@ -100,7 +103,9 @@ pub type Machine {
   // A sheet isn't altered, and keeps its turn while it's in the hopper.
   claim every method {
     every id: SheetId {
-      if @grids.has(id) and id < old @next_to_load { @grids.get(id) == (old @grids).get(id) }
+      if @sheets.has(id) and id < old @next_to_load {
+        @sheets.get(id)?.grid == (old @sheets).get(id)?.grid
+      }
     }
   }
   claim every method except [reset] {
@@ -150,12 +155,11 @@ fn count_in(path: Frozen<Scan>?) -> Int {
 }
 
 fn Machine.visit_tables(edit self, edit visitor: Visitor) {
-  @grids.visit(edit visitor)
+  @sheets.visit(edit visitor)
   @hopper.visit(edit visitor)
   @stuck_to.visit(edit visitor)
   @accepted.visit(edit visitor)
   @aside.visit(edit visitor)
-  @kept.visit(edit visitor)
 }
 
 pub fn new() -> SharedState<Machine> { shared_state.new(Machine {}, Machine.visit_tables) }
@@ -184,7 +188,7 @@ pub fn Machine.load(edit self, take grid: Grid) -> SheetId {
   claim @loaded() == old @loaded() + Int(succeeds)
   claim if succeeds {
     result == old @next_to_load
-      and @grids.get(result)?.value == old grid
+      and @sheets.get(result)?.grid.value == old grid
       and not @stuck_to.has(result)
   }
 
@@ -192,7 +196,7 @@ pub fn Machine.load(edit self, take grid: Grid) -> SheetId {
 
   if @loaded() >= max_sheets { fail Refusal.full }
   id = @next_to_load
-  @grids.put(id, Frozen.of(grid))
+  @sheets.put(id, Sheet { grid: Frozen.of(grid) })
   @hopper.put(@back, id)
   @back += 1
   @next_to_load += 1
@@ -208,7 +212,7 @@ pub fn Machine.load_stuck(edit self, take top: Grid, take bottom: Grid) -> (Shee
   }
 
   claim if succeeds {
-    @grids.get(result.0)?.value == old top and @grids.get(result.1)?.value == old bottom
+    @sheets.get(result.0)?.grid.value == old top and @sheets.get(result.1)?.grid.value == old bottom
   }
 
   claim if succeeds {
@@ -231,22 +235,18 @@ pub fn Machine.feed(edit self) -> Scan {
   }
 
   claim if succeeds { result.form == old @form }
-  claim if succeeds and not (old @kept).has(result.id) { result.verdicts.is_empty() }
+  claim if succeeds and (old @sheets).at(result.id).kept.is_empty() { result.verdicts.is_empty() }
   claim if succeeds and result.dragged is none {
     old @form is some(form)
-      and (old @grids).get(result.id) is some(sheet)
-      and result.reading == reader.read_sheet(form.value, sheet.value)
+      and (old @sheets).get(result.id) is some(sheet)
+      and result.reading == reader.read_sheet(form.value, sheet.grid.value)
   }
 
   if @path is not none { fail Refusal.path_occupied }
   form = @form else fail Refusal.no_form
   id = @hopper.get(@front) else fail Refusal.hopper_empty
-  var scan = Scan(id, @stuck_to.get(id), form, @grids.at(id))
-  if @kept.get(id) is some(earlier) {
-    scan = scan.resumed(earlier)
-    @kept.remove(id)
-  }
-
+  sheet = @sheets.at(id)
+  scan = Scan(id, @stuck_to.get(id), form, sheet.grid).resumed(sheet.kept)
   @hopper.remove(@front)
   if scan.dragged is not none { @hopper.remove(@front + 1) }
   @path = Frozen.of(scan)
@@ -342,14 +342,18 @@ pub fn Machine.eject(edit self, id: SheetId, wanted: Tray) -> Tray {
   status = scan.value.status()
   tray = if status is :clear | :settled { wanted } else { Tray.aside }
   @path = none
-  if tray is :accepted { @grids.remove(id) }
-  if tray is :aside and not scan.verdicts.is_empty() { @kept.put(id, scan.verdicts) }
-  edit sheets = if tray is :accepted { @accepted } else { @aside }
-  sheets.put(id, Stacked { status, arrival: @arrivals })
+  if tray is :accepted {
+    @sheets.remove(id)
+  } else {
+    @sheets.at_to_edit(id).kept = scan.value.kept()
+  }
+
+  edit pile = if tray is :accepted { @accepted } else { @aside }
+  pile.put(id, Stacked { status, arrival: @arrivals })
   @arrivals += 1
   if scan.dragged is some(below) {
     @stuck_to.remove(id)
-    sheets.put(below, Stacked { status, arrival: @arrivals })
+    pile.put(below, Stacked { status, arrival: @arrivals })
     @arrivals += 1
   }
 
@@ -367,7 +371,7 @@ pub fn Machine.refeed(edit self, id: SheetId, keeps_decisions: Bool) {
   claim every other: SheetId { other == id or @aside.get(other) == (old @aside).get(other) }
 
   if not @aside.has(id) { fail Refusal.not_aside }
-  if not keeps_decisions { @kept.remove(id) }
+  if not keeps_decisions { @sheets.at_to_edit(id).kept = [] }
   @aside.remove(id)
   @hopper.put(@back, id)
   @back += 1

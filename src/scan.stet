@@ -7,7 +7,11 @@ import ./reader { Reading, Status }
 import ./refusal { Refusal }
 
 // A person's answer. It's a type apart from the machine's, so that neither can pass for the other.
-pub type Verdict = choice(Size) | blank | void
+pub type Verdict = choice(u8) | blank | void
+
+// A sheet's decisions between feeds, with row 1 first. Every sheet may have these when memory is
+// already full, and a Map would take many times the room.
+pub type Kept = List<Verdict?>
 
 // In this module rows count from 1, as they do for callers.
 pub data Decision { row: Int, verdict: Verdict }
@@ -127,13 +131,24 @@ pub fn Scan.settled(self, decisions: [Decision]) -> Scan {
   Scan { ..self, verdicts }
 }
 
+pub fn Scan.kept(self) -> Kept {
+  if @verdicts.is_empty() { return [] }
+  List.filled_by(@form.rows.size, at => @verdicts.get(at + 1))
+}
+
 // The same scan, with the decisions from its sheet's last feed. The form may have changed since, so
 // any that SETTLE would now refuse are dropped.
-pub fn Scan.resumed(take self, earlier: Map<Int, Verdict>) -> Scan {
+pub fn Scan.resumed(take self, earlier: Kept) -> Scan {
+  if earlier.is_empty() { return self }
   :rows(_, rows) = @reading else return self
   cells = reader.judged_cells(@form.value, @sheet.value)
-  verdicts =
-    earlier.filter((row, verdict) => objection_to(Decision { row, verdict }, rows, cells) is none)
+  var verdicts = Map<Int, Verdict>()
+  for at, decided in earlier {
+    verdict = decided else continue
+    row = at + 1
+    if objection_to(Decision { row, verdict }, rows, cells) is none { verdicts[row] = verdict }
+  }
+
   Scan { ..self, verdicts }
 }
 

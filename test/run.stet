@@ -89,6 +89,9 @@ fn settle_largest_sheets(socket: net.Conn, first_id: Int) {
   settled = List.filled_by(rows, at => "{at + 1}").join(",")
   reading = "orientation=upright answers={answers} erasures=none settled={settled}"
   check(socket, "SETTLE {first_id} {decisions}", "OK sheet={first_id} status=settled {reading}")
+  check(socket, "ASIDE {first_id}", "OK sheet={first_id} tray=aside")
+  check(socket, "REFEED {first_id} keep", "OK sheet={first_id}")
+  check(socket, "FEED", "OK sheet={first_id} status=settled {reading}")
   check(socket, "STACK {first_id}", "OK sheet={first_id} tray=accepted")
 
   id = first_id + 1
