@@ -4,7 +4,7 @@ import ./form { Form }
 import ./grid { Grid }
 import ./reader { Status }
 import ./refusal { Refusal }
-import ./scan as scans { Decision, Kept, Scan, View }
+import ./scan as scans { Decision, Kept, Scan, Verdict, View }
 
 const max_sheets = 20_000  // Between one reset and the next.
 
@@ -93,6 +93,14 @@ pub type Machine {
       and every id: SheetId { @stuck_to.get(id) != scan.id }
   }
 
+  // A sheet has no decisions while it's dragged by another, and only its own moves change them.
+  claim every id: SheetId {
+    if @stuck_to.get(id) is some(below) { @kept_for(below).is_empty() }
+  }
+  claim every method except [eject, refeed, reset] {
+    every id: SheetId { @kept_for(id) == (old self).kept_for(id) }
+  }
+
   // A pair stays stuck until it's set aside, and a sheet that's alone stays alone.
   claim every method except [reset] {
     every id in 0..old @next_to_load {
@@ -134,6 +142,10 @@ pub type Machine {
 
 spec fn Machine.is_in_hopper(self, id: SheetId) -> Bool {
   any turn in @front..@back { @hopper.get(turn) == id }
+}
+
+spec fn Machine.kept_for(self, id: SheetId) -> [Verdict?] {
+  if @sheets.get(id) is some(sheet) { sheet.kept } else { [] }
 }
 
 spec fn is_in_sequence(tray: Table<SheetId, Stacked>, arrivals: Int) -> Bool {
@@ -235,7 +247,8 @@ pub fn Machine.feed(edit self) -> Scan {
   }
 
   claim if succeeds { result.form == old @form }
-  claim if succeeds and (old @sheets).at(result.id).kept.is_empty() { result.verdicts.is_empty() }
+  claim if succeeds { result.is_resumed_from((old self).kept_for(result.id)) }
+  claim if succeeds and (old self).kept_for(result.id).is_empty() { result.verdicts.is_empty() }
   claim if succeeds and result.dragged is none {
     old @form is some(form)
       and (old @sheets).get(result.id) is some(sheet)
@@ -338,6 +351,18 @@ pub fn Machine.eject(edit self, id: SheetId, wanted: Tray) -> Tray {
     }
   }
 
+  // A sheet that's set aside keeps just the decisions that it had in the path, and no other gets
+  // them.
+  claim if succeeds and result is :aside and old @path is some(scan) {
+    every row: Int {
+      scans.verdict_in(@kept_for(id), row) == scan.verdicts.get(row)
+    }
+  }
+
+  claim every other: SheetId {
+    other == id or @kept_for(other) == (old self).kept_for(other)
+  }
+
   scan = @named(id)
   status = scan.value.status()
   tray = if status is :clear | :settled { wanted } else { Tray.aside }
@@ -369,6 +394,15 @@ pub fn Machine.refeed(edit self, id: SheetId, keeps_decisions: Bool) {
   }
 
   claim every other: SheetId { other == id or @aside.get(other) == (old @aside).get(other) }
+
+  // Its decisions go with it exactly when that's asked for, and other sheets keep theirs.
+  claim every other: SheetId {
+    if succeeds and other == id and not keeps_decisions {
+      @kept_for(other).is_empty()
+    } else {
+      @kept_for(other) == (old self).kept_for(other)
+    }
+  }
 
   if not @aside.has(id) { fail Refusal.not_aside }
   if not keeps_decisions { @sheets.at_to_edit(id).kept = [] }

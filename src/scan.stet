@@ -131,14 +131,41 @@ pub fn Scan.settled(self, decisions: [Decision]) -> Scan {
   Scan { ..self, verdicts }
 }
 
+pub spec fn verdict_in(kept: [Verdict?], row: Int) -> Verdict? {
+  if 1 <= row <= kept.size { kept[row - 1] } else { none }
+}
+
 pub fn Scan.kept(self) -> Kept {
+  claim every row: Int { verdict_in(result, row) == @verdicts.get(row) }
+
   if @verdicts.is_empty() { return [] }
   List.filled_by(@form.rows.size, at => @verdicts.get(at + 1))
+}
+
+// For claims: it has each of these decisions that's allowed, and no other.
+pub spec fn Scan.is_resumed_from(self, earlier: [Verdict?]) -> Bool {
+  every row: Int {
+    if verdict_in(earlier, row) is some(verdict)
+        and @refusal_of(Decision { row, verdict }) is none {
+      @verdicts.get(row) == verdict
+    } else {
+      not @verdicts.has(row)
+    }
+  }
 }
 
 // The same scan, with the decisions from its sheet's last feed. The form may have changed since, so
 // any that SETTLE would now refuse are dropped.
 pub fn Scan.resumed(take self, earlier: Kept) -> Scan {
+  proved require @verdicts.is_empty()
+
+  claim result.is_resumed_from(earlier)
+  claim result.id == (old self).id
+    and result.dragged == (old self).dragged
+    and result.form == (old self).form
+    and result.sheet == (old self).sheet
+    and result.reading == (old self).reading
+
   if earlier.is_empty() { return self }
   :rows(_, rows) = @reading else return self
   cells = reader.judged_cells(@form.value, @sheet.value)
@@ -196,4 +223,13 @@ pub proof fn a_decision_is_harmless(scan: Scan, row: Int) {
       and rows[row - 1].answer is :ambiguous
       and (if verdict is :choice(chosen) { not rows[row - 1].erasures.has(chosen) })
   }
+}
+
+// The harm: an operator's work is lost or altered on the way round, though the form is the same.
+pub proof fn no_decision_is_lost(before: Scan, after: Scan) {
+  require before.dragged is none and after.dragged is none
+  require after.form == before.form and after.sheet == before.sheet
+  require after.is_resumed_from(before.kept())
+
+  claim every row: Int { after.verdicts.get(row) == before.verdicts.get(row) }
 }
