@@ -35,8 +35,6 @@
   another, as at a wide gap between sections, or one mark is more than twice as thick as another, the
   sheet is diverted as `uneven_timing`.
 - A sheet with an ambiguous row is diverted, unless every such row has been settled.
-- `REFEED N keep` carries the decisions that the sheet had when it was last set aside to its next
-  feed, where each stands if SETTLE would take it. A plain `REFEED N` discards them for good.
 - A sheet or row number is written as for STACK. So `01` names the same row as `1`, and a number with
   a sign, or of 2^63 or more, is `bad_arguments`.
 - The machine always waits for a command. If that's to stack a sheet that it couldn't read, it sets
@@ -52,7 +50,8 @@
 - Commands are in upper case. A line may end in LF or CR LF, and one that's blank or isn't UTF-8 is an
   unknown command.
 - A connection is closed after 5 minutes of silence, or if a request takes over 30 seconds to arrive.
-- A sheet in the aside tray keeps its grid, so only accepting a sheet, or a reset, frees its memory.
+- A sheet in the aside tray keeps its grid and its decisions, so only accepting a sheet, or a reset,
+  frees its memory.
 - Loads leave 4 MB of the usable memory for the trays and their listings. The measure isn't exact, so
   a load may be taken just after another got `ERR full`.
 - When memory is short, callers take turns at TRAY. One that waits too long gets `ERR overloaded`, and

@@ -98,6 +98,7 @@ is there a reply to a line that's never finished, which isn't run.
 | | `DIVERTED sheet=N tray=aside` | Otherwise sets it aside |
 | `ASIDE N` | `OK sheet=N tray=aside` | Sets aside the sheet in the path |
 | `REFEED N` | `OK sheet=N` | Moves a sheet from the aside tray to the back of the hopper |
+| `REFEED N keep` | `OK sheet=N` | Does the same, and the sheet keeps its operator's decisions |
 | `VIEW N ROW` | `OK sheet=N row=ROW A=… B=…` | Shows a row of the sheet in the path |
 | `SETTLE N ROW=ANSWER…` | `OK sheet=N status=…` | Records decisions for the sheet in the path |
 | `TRAY accepted`, `TRAY aside` | `OK N=status …` | Lists a tray, in the order that its sheets last arrived |
@@ -122,7 +123,7 @@ A refused request changes nothing, and gets `ERR` and one word: `bad_arguments`,
 sheet in the path), `not_aside`, `unreadable`, `bad_row`, `bad_answer` or `full` (20,000 sheets have
 been loaded since the last reset, or memory is short). After `unknown_command`, `line_too_long` (over
 64 KiB) or `overloaded`, the server closes the connection. 20,000 of the largest sheets take about
-460 MB, whether they're in the hopper or the aside tray.
+460 MB, whether they're in the hopper or the aside tray, and up to 6 MB more with their decisions.
 
 A caller may send requests ahead of their replies, but has to keep reading as it sends. The server
 stops reading while its replies are backed up, and cuts the caller off after 60 seconds of that.
@@ -130,8 +131,18 @@ stops reading while its replies are backed up, and cuts the caller off after 60 
 ## A second pass
 **REFEED** gets `not_aside` for any sheet that isn't in the aside tray. The sheet keeps its number, its
 grid and which way up it lies. It isn't a new load, so it's never refused as `full`. Its next FEED
-reads it afresh against the form then in force, without any earlier decisions. A pair comes apart in
-the aside tray, where its top sheet is listed first. Either can be refed, and is then fed alone.
+reads it afresh against the form then in force. A pair comes apart in the aside tray, where its top
+sheet is listed first. Either can be refed, and is then fed alone.
+
+A plain REFEED discards the sheet's decisions for good. With **`keep`**, the sheet keeps those that it
+had when it was last set aside, by ASIDE or by a STACK that diverted it. They're in the reply to its
+next FEED, and are then like any others, so another `keep` carries them on. `keep` is in lower case.
+Any other word after N, or anything after `keep`, is `bad_arguments`, which comes before `not_aside`.
+
+If the form has changed by that FEED, each kept decision stands only if SETTLE would take it then. So
+one is dropped if its row is no longer `?`, or its letter no longer names a mark or a doubtful bubble,
+and all are dropped if the sheet now has a fault. A dropped decision doesn't come back with the old
+form. One that stands keeps its letter, even if the new form gives that letter to another bubble.
 
 **VIEW** gives the cells that each bubble was judged from, upright, with `/` between lines, as in
 `A=98/79 B=00/45`. Rows count from 1.
@@ -175,7 +186,12 @@ that applies, and a refused SETTLE records none of its decisions:
 - The sheet in the path takes a SETTLE exactly when it was read and every decision is allowed. Each
   row that's named then has its decision, and the others keep theirs.
 - Each decision is parsed from its own word, and no row is named twice.
-- Both commands go by the form that the sheet was read with, and every feed begins with no decisions.
+- Both commands go by the form that the sheet was read with.
+- A sheet that's set aside keeps just the decisions that it had in the path. Nothing that's done to
+  another sheet changes them, a REFEED discards them exactly when its line doesn't say `keep`, and a
+  sheet that's newly loaded has none.
+- A feed begins with each of its own sheet's kept decisions that's allowed, and no others. If the form
+  is the same as at its last feed, that's all of them.
 
 **Moving it**
 - A sheet is accepted exactly when it's to be stacked, its latest feed had no fault, and every
@@ -211,15 +227,15 @@ that applies, and a refused SETTLE records none of its decisions:
 - They rely on the library to run each step alone and keep its result. Callers that act at once are
   tested, and so are the time limits, the longest line and the closing of HTTP, TLS and STUN
   connections. The 60 seconds for a caller that doesn't read are the library's, and have no test here.
-- They say nothing of memory. That a sheet which was taken can still be stacked, refed and listed
-  when memory is short is only tested.
+- They say nothing of memory. That a sheet which was taken can still be stacked, set aside with its
+  decisions, refed and listed when memory is short is only tested.
 - They don't rule out a panic. Indexes and sums that the compiler can't prove safe are checked at run
   time, and a panic in a request ends only that connection.
 
 The tests include generated sheets, forms and damaged tracks, and plain models of stray ink, of an
 operator's decisions and of the paper path. The scripts in test/ run the built server with a full
-hopper of the largest sheets, and with too little memory for large sheets, for a mix of sizes or for
-a second pass.
+hopper of the largest sheets, and with too little memory for large sheets, for a mix of sizes, for a
+second pass or for kept decisions.
 
 ## The code
 In src/, `grid` and `form` are the inputs. `timing`, `bubbles`, `stray` and `reader` read a sheet,
