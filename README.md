@@ -181,21 +181,21 @@ that applies, and a refused SETTLE records none of its decisions:
 
 **Settling it**
 - VIEW gets any row of a sheet that was read, with the very cells that gave its answer and erasures.
-- A decision stands only in a row that the machine read as ambiguous, and is never a clean or erased
-  bubble. A sheet that has one is never `clear`, and the machine's own reading is kept unchanged.
+- A decision is allowed only in a row that the machine read as ambiguous, and never for a clean or
+  erased bubble. A sheet that has one is never `clear`, and the machine's own reading is kept unchanged.
 - The sheet in the path takes a SETTLE exactly when it was read and every decision is allowed. Each
   row that's named then has its decision, and the others keep theirs.
 - Each decision is parsed from its own word, and no row is named twice.
-- Both commands go by the form that the sheet was read with.
-- A sheet that's set aside keeps just the decisions that it had in the path. Nothing that's done to
-  another sheet changes them, a REFEED discards them exactly when its line doesn't say `keep`, and a
-  sheet that's newly loaded has none.
-- A feed begins with each of its own sheet's kept decisions that's allowed, and no others. If the form
-  is the same as at its last feed, that's all of them.
+- VIEW and SETTLE go by the form that the sheet was read with.
+- A new sheet has no decisions. One that's set aside keeps just those that it had in the path, and
+  nothing that's done to another sheet changes them. `REFEED N keep` keeps them, and `REFEED N`
+  discards them.
+- If the form is the same as at its last feed, a sheet is fed with all of its kept decisions, and no
+  others. Under a different form, it has just those that SETTLE would take then.
 
 **Moving it**
-- A sheet is accepted exactly when it's to be stacked, its latest feed had no fault, and every
-  ambiguous row from that feed has been settled.
+- STACK accepts the sheet in the path exactly when its latest feed had no fault, and every ambiguous
+  row from that feed has been settled. ASIDE never accepts a sheet.
 - A pair stays stuck until it's set aside or there's a reset. It's fed as a double feed, and neither
   sheet is accepted while it's stuck.
 - A sheet can be refed exactly when it's in the aside tray. It goes to the back of the hopper, stuck
@@ -206,24 +206,27 @@ that applies, and a refused SETTLE records none of its decisions:
 - Sheets are fed in the order that they were loaded or refed, unaltered, and are read against the
   latest form. Only SETTLE changes a reading while it waits in the path. Only FORM and RESET change
   the form.
-- A sheet goes to a tray only when it's in the path and a STACK or ASIDE line names it, or the sheet
-  that dragged it. It leaves the aside tray only by a REFEED line that names it, or a reset. Only
+- A sheet goes to a tray only when it's in the path and a STACK or ASIDE line names it, or names the
+  top sheet of its pair. It leaves the aside tray only by a REFEED line that names it, or a reset. Only
   RESET takes sheets away, and no number is used twice.
 - A request reads or changes the machine in one step at most, and nothing else changes it. A command
   that the machine refuses changes nothing.
-- A line is parsed whole, and isn't run again once it has succeeded. A request that isn't refused is
-  carried out. Only a FEED line feeds, and a LOAD, FORM or SETTLE line is parsed from all of its
-  arguments, in order.
+- A line is parsed whole, and a request that isn't refused is carried out. The server never repeats
+  one that has succeeded, but a line that's sent twice is two requests.
+- Only a FEED line feeds, and a LOAD, FORM or SETTLE line is parsed from all of its arguments, in order.
 
 **Where the proofs stop**
+- They cover one run of the server. A restart loses the form and every sheet, and numbers start again
+  at 1, so a command that's retried after it can move a different sheet.
 - They end at the machine's answer. The wording of a reply is only tested, including its letters and
   its row numbers. So it's only tested that each decision is shown in `answers=` and listed in
   `settled=`, and that VIEW breaks a bubble's cells into the right lines.
 - That a form has the rows and columns that were written is only tested. So is the rest of parsing a
   line, that a valid one is taken and answered, and that a LOAD adds its sheets just once.
 - Which `ERR` word a refusal gets is only tested.
-- They take the timing marks as they find them. Damage that passes for a good track and leaves no
-  stray ink can still get a sheet accepted with wrong answers.
+- They take the timing marks as they find them, and the columns as the form gives them. A sheet with
+  no stray ink can still be accepted with wrong answers, if its damaged track passes for a good one or
+  it's printed too far to one side.
 - They rely on the library to run each step alone and keep its result. Callers that act at once are
   tested, and so are the time limits, the longest line and the closing of HTTP, TLS and STUN
   connections. The 60 seconds for a caller that doesn't read are the library's, and have no test here.
