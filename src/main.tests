@@ -166,6 +166,43 @@ test "dark ink beside a row is stray unless it's one line from a mark or a doubt
   })
 }
 
+test "a sheet that has ink, and would be read as wholly blank, is diverted" with scenarios {
+  (form, sheet) = each(
+    // Pale pencil, and the same sheet upside down.
+    ("2:1,2", "9300/0000/9030"),
+    ("2:1,2", "0309/0000/0039"),
+    // A speck between the rows.
+    ("2:1,2", "9000/0020/9000"),
+    // The timing marks are a line too high, and the pencil is light.
+    ("2:1,2", "9000/0500/0000/9000/0050"),
+    // It's printed a column too far right.
+    ("2:2,4", "9009000/0000000/9000090"),
+  )
+  with_server(() => {
+    expect ask("FORM {form}\nLOAD {sheet}") == "OK\nOK sheet=1"
+    expect ask("FEED") == "OK sheet=1 status=blank_with_ink"
+    expect ask("PATH") == "OK sheet=1 status=blank_with_ink"
+    expect ask("VIEW 1 1\nSETTLE 1 1=-") == "ERR unreadable\nERR unreadable"
+    expect ask("STACK 1\nTRAY aside") == "DIVERTED sheet=1 tray=aside\nOK 1=blank_with_ink"
+  })
+}
+
+test "an unused sheet, or one with a row that isn't blank, isn't blank with ink" with scenarios {
+  with_server(() => {
+    _ = ask("FORM 2:1,2\nLOAD 9100/3113/9010\nLOAD 9300/0000/9090")
+    _ = ask("LOAD 9300/0900/9030\nLOAD 9500/0000/9000")
+    expect ask("FEED") == "OK sheet=1 status=clear orientation=upright answers=-,- erasures=none"
+    expect ask("STACK 1") == "OK sheet=1 tray=accepted"
+    feed_and_set_aside(2, "OK sheet=2 status=clear orientation=upright answers=-,B erasures=1A")
+    feed_and_set_aside(3, "OK sheet=3 status=stray_ink line=1")
+    expect ask("FEED")
+      == "OK sheet=4 status=ambiguous orientation=upright answers=?,- erasures=none"
+    expect ask("SETTLE 4 1=-")
+      == "OK sheet=4 status=settled orientation=upright answers=-,- erasures=none settled=1"
+    expect ask("STACK 4") == "OK sheet=4 tray=accepted"
+  })
+}
+
 test "sheets that are stuck together are fed together, and both are diverted" with scenarios {
   with_server(() => {
     expect ask("FORM 1:1\nLOAD 990 990\nLOAD 990") == "OK\nOK sheet=1 with=2\nOK sheet=3"
