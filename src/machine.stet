@@ -329,6 +329,12 @@ pub fn Machine.eject(edit self, id: SheetId, wanted: Tray) -> Tray {
     (result is :accepted) == (wanted is :accepted and scan.value.has_no_doubt())
   }
 
+  // The harm: a candidate who wrote something scores nothing, and nobody looks at the paper.
+  claim if succeeds and result is :accepted and old @path is some(scan) {
+    scan.reading is :rows(_, rows)
+      and (reader.is_unused(scan.sheet.value) or any row in rows { row.answer is not :blank })
+  }
+
   // What was in the path goes to the tray that's reported, and nothing else moves.
   claim every other: SheetId {
     @accepted.has(other)

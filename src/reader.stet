@@ -38,6 +38,13 @@ spec fn has_ink_in(sheet: Grid, column: Int) -> Bool {
   any line in sheet.lines { line[column] >= 4 }
 }
 
+// For claims: no cell outside the two edge columns is above 1.
+pub spec fn is_unused(sheet: Grid) -> Bool {
+  every y in 0..sheet.lines.size {
+    every x in 1..sheet.width - 1 { sheet.lines[y][x] <= 1 }
+  }
+}
+
 // An upright sheet gets the first of these faults that it has, and is read if it has none. This is
 // README.md's table of statuses.
 spec fn has_right_status(reading: Reading, form: Form, upright: Grid) -> Bool {
