@@ -22,13 +22,15 @@
 6. A sheet only goes to a tray when a command names it, so nobody stacks a sheet by a command that
    was meant for another.
 7. A sheet whose latest feed found stray ink never reaches the accepted stack.
-8. Ink outside the rows that isn't stray doesn't change a reading, so a spill of one line never
-   diverts a sheet. The two edge columns have their own rules.
+8. Ink outside the rows that isn't stray doesn't change a reading, unless every row would be blank.
+   So a spill of one line never diverts a sheet. The two edge columns have their own rules.
 9. A person's answer never passes for the machine's. It stands only in a row that was read as `?`, is
    never a clean or erased bubble, and is always listed in `settled=`. Such a sheet is never `clear`.
 10. A kept decision goes only with the sheet that it was made for, however many sheets wait in the
     hopper or the aside tray.
 11. Decisions are carried to a feed only if the REFEED for that feed said `keep`.
+12. A sheet is accepted as `clear` with every row blank only if it has no cell above 1 outside its edge
+    columns.
 
 ## Other rules
 - Rows must be evenly spaced and of like height. If one step between timing marks is at least twice

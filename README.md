@@ -76,11 +76,18 @@ any half turn, each line that's in no row is checked:
 2. Take each bubble of the nearest row above the line, and of the nearest row below it. If the line's
    cells in that bubble's columns average 6 or more, the line has stray ink.
 
-Fainter ink, and ink in other columns, is ignored. The rule has two limits:
+Fainter ink, and ink in other columns, isn't stray. The rule has two limits:
 - A dark heading across the bubbles' columns diverts a sheet, so print it in faint ink or elsewhere.
 - A damaged track can still pass if the lines that it misses have no stray ink, and the answers may
   then be wrong. If a blank first row loses its mark, and there's a speck one step below the last
   row, every answer is read one row too early.
+
+A sheet is **blank with ink**, and is diverted, if every row would be read as blank and any cell
+outside its two edge columns is 2 or more. It may have been filled in with pale pencil, or printed to
+one side. This is the only way that ink outside the rows can change a reading without being stray.
+This rule has two limits as well:
+- An unused sheet with a printed heading is diverted too, even if the heading is faint.
+- One readable mark lets the rest of a pale or shifted sheet pass.
 
 ## Commands
 A request is one line, and so is its reply. But a connection that begins as HTTP, TLS or STUN does,
@@ -117,6 +124,7 @@ is there a reply to a line that's never finished, which isn't run.
 | `uneven_timing` | | One step between the marks' centers is at least twice another, or one mark is more than twice as thick as another |
 | `too_narrow` | | The form has a bubble on or beyond the sheet's last column |
 | `stray_ink` | `line=L` | Line L is the first with stray ink, counting from 0 at the top of the upright sheet |
+| `blank_with_ink` | | Every row would be blank, but a cell outside the edge columns is 2 or more |
 
 A refused request changes nothing, and gets `ERR` and one word: `bad_arguments`, `bad_grid`,
 `bad_form`, `no_form`, `hopper_empty`, `path_occupied`, `path_empty`, `wrong_sheet` (N isn't the
@@ -166,8 +174,8 @@ that applies, and a refused SETTLE records none of its decisions:
 **Reading a sheet**
 - A grid is taken exactly when it's a rectangle of digits within the limits, and its cells are those
   digits. A form that's taken keeps its limits, and its bubbles don't overlap.
-- A sheet gets the first fault that it has, from `both_edges` to `stray_ink` in the table above, and
-  its rows are read exactly when it has none. So one with a smudged or uneven timing track or the
+- A sheet gets the first fault that it has, from `both_edges` to `blank_with_ink` in the table above,
+  and its rows are read exactly when it has none. So one with a smudged or uneven timing track or the
   wrong count of marks is never read.
 - A sheet with stray ink is never read, so it's never accepted from that feed. If that's its only
   fault, it's reported with the first such line. That line is in no row and has a dark cell that isn't
@@ -196,6 +204,8 @@ that applies, and a refused SETTLE records none of its decisions:
 **Moving it**
 - STACK accepts the sheet in the path exactly when its latest feed had no fault, and every ambiguous
   row from that feed has been settled. ASIDE never accepts a sheet.
+- A sheet whose rows were all read as blank is accepted only if it has no cell above 1 outside its edge
+  columns.
 - A pair stays stuck until it's set aside or there's a reset. It's fed as a double feed, and neither
   sheet is accepted while it's stuck.
 - A sheet can be refed exactly when it's in the aside tray. It goes to the back of the hopper, stuck

@@ -1,7 +1,7 @@
 // Tells marks from erasures, and decides what one row of bubbles says.
 import ./grid { Darkness, max_faint, min_dark }
 
-const max_clean = 1  // Up to this is the grain of the paper, and isn't reported as an erasure.
+pub const max_clean = 1  // Up to this is the grain of the paper, and isn't reported as an erasure.
 
 // The cells that one bubble covers.
 pub type Bubble = List<Darkness>

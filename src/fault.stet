@@ -7,3 +7,4 @@ pub type Fault =
   | uneven_timing  // The timing marks are too unlike, in their spacing or in their thickness.
   | too_narrow  // The form has bubbles on or beyond the sheet's far edge.
   | stray_ink(line: Size)  // The first line that may hold an answer but is in no row.
+  | blank_with_ink  // Every row would be read as blank, though the sheet has ink.

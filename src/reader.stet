@@ -1,8 +1,8 @@
 // Reads one sheet against a form.
-import ./bubbles { Bubble, Row }
+import ./bubbles { Bubble, Row, max_clean }
 import ./fault { Fault }
 import ./form { Form }
-import ./grid { Darkness, Grid, max_faint }
+import ./grid { Darkness, Grid, Span, max_faint }
 import ./stray
 import ./timing
 
@@ -45,6 +45,14 @@ pub spec fn is_unused(sheet: Grid) -> Bool {
   }
 }
 
+spec fn has_no_pencil(form: Form, upright: Grid, marks: [Span]) -> Bool {
+  require stray.lines_up(form, upright, marks)
+
+  every at, row in form.rows {
+    every columns in row { bubbles.is_faint(upright.patch(marks[at], columns)) }
+  }
+}
+
 // An upright sheet gets the first of these faults that it has, and is read if it has none. This is
 // README.md's table of statuses.
 spec fn has_right_status(reading: Reading, form: Form, upright: Grid) -> Bool {
@@ -64,6 +72,8 @@ spec fn has_right_status(reading: Reading, form: Form, upright: Grid) -> Bool {
     reading is :unreadable(:too_narrow)
   } else if any y in 0..upright.lines.size { stray.has_stray_ink(form, upright, marks, y) } {
     reading is :unreadable(:stray_ink(line)) and stray.is_first_line(form, upright, marks, line)
+  } else if has_no_pencil(form, upright, marks) and not is_unused(upright) {
+    reading is :unreadable(:blank_with_ink)
   } else {
     reading is :rows(_, _)
   }
@@ -88,9 +98,19 @@ pub fn read_sheet(form: Form, sheet: Grid) -> Reading {
     }
   }
 
+  // A sheet is read as wholly blank only if it's unused.
+  claim if result is :rows(_, rows) {
+    is_unused(sheet) or any row in rows { row.answer is not :blank }
+  }
+
   orientation = orientation_of(sheet) else return :unreadable(:both_edges)
   upright = if orientation is :upright { sheet } else { sheet.turned() }
   rows = read_upright(form, upright) catch fault { return :unreadable(fault) }
+  if rows.all(row => row.answer is :blank) and has_ink_between_edges(upright) {
+    return :unreadable(:blank_with_ink)
+  }
+
+  proof unused_either_way_up(sheet)
   :rows(orientation, rows)
 }
 
@@ -102,6 +122,12 @@ fn orientation_of(sheet: Grid) -> Orientation? {
 }
 
 fn has_ink(edge: [Darkness]) -> Bool { edge.any(cell => cell > max_faint) }
+
+fn has_ink_between_edges(sheet: Grid) -> Bool {
+  claim result == not is_unused(sheet)
+
+  sheet.lines.any(line => line[1..sheet.width - 1].any(cell => cell > max_clean))
+}
 
 fn read_upright(form: Form, sheet: Grid) -> List<Row> {
   claim if succeeds {
@@ -116,6 +142,11 @@ fn read_upright(form: Form, sheet: Grid) -> List<Row> {
       patches = form.rows[at].map(columns => sheet.patch(marks[at], columns))
       bubbles.is_right_answer(row.answer, patches) and row.erasures == bubbles.erasures_in(patches)
     }
+  }
+
+  claim if succeeds {
+    result.all(row => row.answer is :blank)
+      == has_no_pencil(form, sheet, timing.dark_runs(sheet.left_edge()))
   }
 
   // A sheet with stray ink isn't read.
@@ -172,6 +203,12 @@ pub proof fn either_way_up(form: Form, sheet: Grid) {
 proof fn edges_swap(sheet: Grid) {
   claim has_ink(sheet.turned().left_edge()) == has_ink(sheet.right_edge())
   claim has_ink(sheet.turned().right_edge()) == has_ink(sheet.left_edge())
+}
+
+proof fn unused_either_way_up(sheet: Grid) {
+  claim if is_unused(sheet.turned()) { is_unused(sheet) }
+
+  two_turns_cancel(sheet)
 }
 
 proof fn two_turns_cancel(sheet: Grid) { claim sheet.turned().turned() == sheet }

@@ -78,6 +78,17 @@ test "stray ink comes after every other fault, but before an ambiguous row" {
   expect scan("2:1,2", sheet) == :unreadable(:stray_ink(2))
 }
 
+test "a sheet is blank with ink only if it has no other fault" {
+  sheet: List<Str> = ["9300", "0000", "9030"]
+  expect scan("2:1,2", sheet + ["0004"]) == :unreadable(:both_edges)
+  expect scan("2:1,2", sheet + ["5000"]) == :unreadable(:smudged_timing)
+  expect scan("3:1,2", sheet) == :unreadable(:timing_count(3, 2))
+  expect scan("2:1,2", sheet + ["9000", "9000"]) == :unreadable(:uneven_timing)
+  expect scan("2:1,3", sheet) == :unreadable(:too_narrow)
+  expect scan("2:1,2", sheet + ["0900"]) == :unreadable(:stray_ink(3))
+  expect scan("2:1,2", sheet) == :unreadable(:blank_with_ink)
+}
+
 test "a dark heading across the bubbles' columns is stray ink, and a faint one isn't" {
   expect scan("1:2-3,5-6", ["00999990", "90230890"]) == :unreadable(:stray_ink(0))
   expect scan("1:2-3,5-6", ["05555550", "00000000", "90230890"]).answers() == [:choice(1)]

@@ -50,6 +50,7 @@ table status_word(status: Status) -> Str {
   :unreadable(:uneven_timing)      => "uneven_timing"
   :unreadable(:too_narrow)         => "too_narrow"
   :unreadable(:stray_ink(_))       => "stray_ink"
+  :unreadable(:blank_with_ink)     => "blank_with_ink"
 }
 
 fn answers(rows: [Row], verdicts: Map<Int, Verdict>) -> Text {

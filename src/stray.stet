@@ -57,7 +57,7 @@ spec fn is_penciled(sheet: Grid, mark: Span, row: [Span], x: Int) -> Bool {
 }
 
 // Each of the form's rows has a timing mark, in order, and all of its bubbles are on the sheet.
-spec fn lines_up(form: Form, sheet: Grid, marks: [Span]) -> Bool {
+pub spec fn lines_up(form: Form, sheet: Grid, marks: [Span]) -> Bool {
   marks.size == form.rows.size
     and (every mark in marks { mark.end <= sheet.lines.size })
     and (every at in 1..marks.size { marks[at - 1].end < marks[at].start })

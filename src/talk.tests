@@ -54,6 +54,11 @@ fn Question.answer(self) -> Text {
   }
 }
 
+fn is_only_erased(questions: [Question]) -> Bool {
+  questions.all(question => question.filling is :nothing)
+    and questions.any(question => question.erased.any(cell => cell >= 2))
+}
+
 // The bubbles are in columns 2, 4 to 5, and 6.
 fn print_sheet(paper: Paper, questions: [Question]) -> Text {
   margin = "0".repeat(1 + paper.right_margin)
@@ -87,6 +92,11 @@ test "any printed sheet reads back as it was filled in" (
 
   expect ask("FORM {questions.size}:2,4-5,6") == "OK"
   expect ask("LOAD {print_sheet(paper, questions)}") == "OK sheet=1"
+  if is_only_erased(questions) {
+    expect ask("FEED") == "OK sheet=1 status=blank_with_ink"
+    return
+  }
+
   expect ask("FEED").words().list() == [
     "OK",
     "sheet=1",
@@ -213,6 +223,18 @@ fn Inked.first_stray_line(self) -> Int? {
   none
 }
 
+fn Inked.is_blank_with_ink(self) -> Bool {
+  for row in @rows {
+    for (first, last) in row.bubbles {
+      for y in row.top..=row.bottom {
+        if @cells[y][first..last + 1].any(cell => cell >= 4) { return false }
+      }
+    }
+  }
+
+  @cells.any(line => line[1..inked_width - 1].any(cell => cell >= 2))
+}
+
 // The same sheet, with nothing outside its rows.
 fn Inked.wiped(self) -> Inked {
   clean = List.filled(inked_width, 0)
@@ -227,9 +249,7 @@ fn feed_and_stack(form: Str, grid: Str) -> (Text, Text) {
   (ask("FEED").trim_prefix("OK sheet={id} "), ask("STACK {id}").replace(" sheet={id}", ""))
 }
 
-test "ink outside the rows diverts a sheet if it's stray, and otherwise changes nothing" (
-  seed: u64,
-) {
+test "ink outside the rows changes nothing, unless it's stray or every row is blank" (seed: u64) {
   var rng = random.new(seed)
   for _ in 0..20 {
     sheet = draw_inked(edit rng)
@@ -237,6 +257,8 @@ test "ink outside the rows diverts a sheet if it's stray, and otherwise changes 
       outcome = feed_and_stack(sheet.form(), sheet.grid(is_upside_down))
       if sheet.first_stray_line() is some(line) {
         expect outcome == ("status=stray_ink line={line}", "DIVERTED tray=aside")
+      } else if sheet.is_blank_with_ink() {
+        expect outcome == ("status=blank_with_ink", "DIVERTED tray=aside")
       } else {
         expect outcome.0.contains(" answers=")
         expect outcome == feed_and_stack(sheet.form(), sheet.wiped().grid(is_upside_down))
@@ -447,11 +469,14 @@ test "each row of any sheet is shown as it was drawn, whichever way up it's fed"
   expect ask("FORM {sheet.form()}") == "OK"
   expect ask("LOAD {sheet.grid(each(false, true))}") == "OK sheet=1"
   report = ask("FEED")
-  for at, row in sheet.rows {
-    expect ask("VIEW 1 {at + 1}") == "OK sheet=1 row={at + 1} {sheet.view(row)}"
+  for row in 0..=sheet.rows.size + 1 {
+    expect ask("VIEW 1 {row}") == match sheet.rows.get(row - 1) {
+      _ if sheet.is_blank_with_ink() => "ERR unreadable"
+      none => "ERR bad_row"
+      some(placed) => "OK sheet=1 row={row} {sheet.view(placed)}"
+    }
   }
 
-  for row in [0, sheet.rows.size + 1] { expect ask("VIEW 1 {row}") == "ERR bad_row" }
   expect ask("PATH") == report
 }
 
@@ -475,6 +500,7 @@ type Desk { questions: [Question; 3], first_report: Text, decided: [Symbol?; 3] 
 
 fn Desk.refusal(self, rulings: [Ruling]) -> Str? {
   if Set.of(rulings.map(((row, _)) => row)).size < rulings.size { return "bad_arguments" }
+  if is_only_erased(@questions) { return "unreadable" }
   for (row, symbol) in rulings {
     if row is 0 | 4 or @questions[row - 1].answer() != "?" { return "bad_row" }
     if symbol is :d { return "bad_answer" }
@@ -495,7 +521,9 @@ fn Desk.settled(self) -> List<Text> {
 }
 
 fn Desk.status(self) -> Str {
-  if @answers().has("?") {
+  if is_only_erased(@questions) {
+    "blank_with_ink"
+  } else if @answers().has("?") {
     "ambiguous"
   } else if @settled().is_empty() {
     "clear"
@@ -505,6 +533,7 @@ fn Desk.status(self) -> Str {
 }
 
 fn Desk.report(self) -> Text {
+  if is_only_erased(@questions) { return "OK sheet=1 status=blank_with_ink" }
   [_, _, _, orientation, _, erasures] = @first_report.words().list() else panic("it has rows")
   settled = if @settled().is_empty() { "" } else { " settled={@settled().join(",")}" }
   "OK sheet=1 status={@status()} {orientation} answers={@answers().join(",")} {erasures}{settled}"
@@ -553,7 +582,8 @@ test "any decisions are recorded or refused as they are at a plain desk" (
     expect ask("PATH") == desk.report()
   }
 
-  (word, tray) = if desk.answers().has("?") { ("DIVERTED", "aside") } else { ("OK", "accepted") }
+  is_sure = desk.status() is "clear" | "settled"
+  (word, tray) = if is_sure { ("OK", "accepted") } else { ("DIVERTED", "aside") }
   expect ask("STACK 1") == "{word} sheet=1 tray={tray}"
   expect ask("TRAY {tray}") == "OK 1={desk.status()}"
 }
