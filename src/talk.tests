@@ -378,6 +378,43 @@ test "after a change of form, a kept decision stands only where SETTLE would tak
   ])
 }
 
+// Takes the sheet in the path round again, with `keep`, and checks what follows its `status=`.
+fn check_refeed(id: Int, form: Str, reading: Str) {
+  check([
+    ("ASIDE {id}", "OK sheet={id} tray=aside"),
+    ("FORM {form}", "OK"),
+    ("REFEED {id} keep", "OK sheet={id}"),
+    ("FEED", "OK sheet={id} status={reading}"),
+  ])
+}
+
+fn feed_and_settle(id: Int, form: Str, grid: Str, decisions: Str) {
+  check([("FORM {form}", "OK"), ("LOAD {grid}", "OK sheet={id}")])
+  _ = ask("FEED")
+  expect ask("SETTLE {id} {decisions}").starts_with("OK sheet={id} status=settled ")
+}
+
+test "a kept decision doesn't pass to other bubbles, or come back with its own" {
+  undecided = "ambiguous orientation=upright answers=? erasures=none"
+  feed_and_settle(1, "1:1,2,3", "9094000", "1=B")
+  check_refeed(1, "1:2,3,4", undecided)
+  check_refeed(1, "1:1,2,3", undecided)
+  expect ask("ASIDE 1") == "OK sheet=1 tray=aside"
+
+  feed_and_settle(2, "1:1,2", "9409900", "1=-")
+  check_refeed(2, "1:1,2,3,4", undecided)
+}
+
+test "a kept decision goes by its own row's bubbles, however the form is written" {
+  feed_and_settle(1, "2:1,2,3", "99900/00000/99550", "1=B 2=*")
+  wholly = "settled orientation=upright answers=B,* erasures=none settled=1,2"
+  partly = "ambiguous orientation=upright answers=B,? erasures=none settled=1"
+  check_refeed(1, "1:1-1,2,3 1:1,2,3", wholly)
+  check_refeed(1, "1:1,2,3 1:1,2-3", partly)
+  check_refeed(1, "2:1,2,3", partly)
+  check_refeed(1, "2:1,2", "ambiguous orientation=upright answers=?,? erasures=none")
+}
+
 test "a feed with a fault drops the kept decisions, and they don't come back with the form" {
   (form, fault) = each(("2:1,2,3", "timing_count expected=2 found=3"), ("3:1,2,4", "too_narrow"))
   refeed_with_decisions("1=A 3=C")
