@@ -233,3 +233,13 @@ pub proof fn no_decision_is_lost(before: Scan, after: Scan) {
 
   claim every row: Int { after.verdicts.get(row) == before.verdicts.get(row) }
 }
+
+// The harm: a decision is applied to bubbles that its operator wasn't looking at.
+pub proof fn no_decision_moves(before: Scan, after: Scan, row: Int) {
+  require after.is_resumed_from(before.kept())
+
+  claim if after.verdicts.has(row) {
+    after.verdicts.get(row) == before.verdicts.get(row)
+      and after.form.rows.get(row - 1) == before.form.rows.get(row - 1)
+  }
+}

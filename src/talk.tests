@@ -625,7 +625,7 @@ test "any decisions are recorded or refused as they are at a plain desk" (
   expect ask("TRAY {tray}") == "OK 1={desk.status()}"
 }
 
-test "under any new form, a kept sheet reads as a copy that's given each decision afresh" (
+test "under a new form, a kept sheet reads as a copy that's given its unchanged rows' decisions" (
   seed: u64,
 ) {
   var rng = random.new(seed)
@@ -634,13 +634,10 @@ test "under any new form, a kept sheet reads as a copy that's given each decisio
     sheet = draw_inked(edit rng).wiped()
     grid = sheet.grid(rng.below(2) == 0)
     for line in ["FORM {sheet.form()}", "LOAD {grid}", "FEED"] { _ = ask(line) }
-    var decisions = List<Text>()
+    var decisions = Map<Int, Symbol>()
     for _ in 0..20 {
-      decision = "{rng.between(1, sheet.rows.size)}={Symbol.all[rng.below(Symbol.all.size)].text}"
-      if ask("SETTLE {id} {decision}").starts_with("OK ") {
-        decisions.retain(earlier => earlier[0] != decision[0])
-        decisions.push(decision)
-      }
+      (row, symbol) = (rng.between(1, sheet.rows.size), Symbol.all[rng.below(Symbol.all.size)])
+      if ask("SETTLE {id} {row}={symbol.text}").starts_with("OK ") { decisions[row] = symbol }
     }
 
     var redrawn = copy sheet
@@ -649,7 +646,11 @@ test "under any new form, a kept sheet reads as a copy that's given each decisio
     }
 
     for line in ["ASIDE {id}", "FORM {redrawn.form()}", "LOAD {grid}", "FEED"] { _ = ask(line) }
-    for decision in decisions { _ = ask("SETTLE {copy_id} {decision}") }
+    decisions.retain((row, _) => redrawn.rows[row - 1].bubbles == sheet.rows[row - 1].bubbles)
+    for row, symbol in decisions {
+      expect ask("SETTLE {copy_id} {row}={symbol.text}").starts_with("OK ")
+    }
+
     report = ask("PATH").replace("OK sheet={copy_id} ", "OK sheet={id} ")
     check([
       ("ASIDE {copy_id}", "OK sheet={copy_id} tray=aside"),
