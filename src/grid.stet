@@ -63,6 +63,39 @@ pub fn Grid.patch(self, lines: Span, columns: Span) -> List<Darkness> {
   @lines[lines.start..lines.end].flat_map(line => copy line[columns.start..columns.end])
 }
 
+// A grid with its lines end to end. Thousands of sheets wait like this, since a list for each line
+// would cost them at least 24 bytes a line.
+pub type Packed {
+  width: Int,
+  pub readonly height: Size,
+  cells: List<Darkness>,
+  pub readonly grid: ProofOnly<Grid>,
+}
+  claim @width == @grid.width and @height == @grid.lines.size and @cells.size == @height * @width
+  claim every y in 0..@height { @cells[y * @width..(y + 1) * @width] == @grid.lines[y] }
+
+pub fn Grid.packed(self) -> Packed {
+  claim result.grid == self
+
+  var cells = List<Darkness>()
+  cells.reserve(@lines.size * @width)
+  for y, line in @lines {
+    invariant cells.size == y * @width
+    invariant every done in 0..y { cells[done * @width..(done + 1) * @width] == @lines[done] }
+
+    cells.extend(line)
+  }
+
+  Packed { width: @width, height: @lines.size, cells, grid: proof_only(self) }
+}
+
+pub fn Packed.unpacked(self) -> Grid {
+  claim result == @grid
+
+  lines = List.filled_by(@height, y => copy @cells[y * @width..(y + 1) * @width])
+  Grid { width: @width, lines }
+}
+
 // For claims: these are README.md's limits.
 spec fn is_sheet(text: Str) -> Bool {
   lines = text.parts('/')

@@ -20,3 +20,8 @@ test "a patch has each of its cells once, even where they repeat" {
   sheet = parse("11111/19991/10901/11111") else panic("it's a grid")
   expect sheet.patch(Span { start: 1, end: 3 }, Span { start: 1, end: 4 }) == [9, 9, 9, 0, 9, 0]
 }
+
+test "a grid is the same after it's packed" {
+  sheet = parse(each("907", "907/015/333", "1234/5678", blank(64, 256))) else panic("it's a grid")
+  expect sheet.packed().unpacked() == sheet
+}

@@ -1,7 +1,7 @@
 // The one machine that all callers share, and the rules for moving sheets through it.
 import shared_state { SharedState, Table, Visitor }
 import ./form { Form }
-import ./grid { Grid }
+import ./grid { Grid, Packed }
 import ./reader { Status }
 import ./refusal { Refusal }
 import ./scan as scans { Decision, Kept, Scan, Verdict, View }
@@ -20,7 +20,7 @@ pub type Tray = accepted | aside
 
 // `kept` is the decisions that it was last set aside with, unless a REFEED has discarded them. They
 // have no table of their own, since that would have to grow after the last load that memory allows.
-data Sheet { grid: Frozen<Grid>, kept: Kept = [] }
+data Sheet { packed: Frozen<Packed>, kept: Kept = [] }
 
 // A sheet in a tray. `arrival` is how many sheets had come to either tray before it.
 data Stacked { status: Status, arrival: Int }
@@ -89,7 +89,7 @@ pub type Machine {
   claim if @path is some(scan) {
     scan.dragged == @stuck_to.get(scan.id)
       and (scan.dragged is none or scan.reading is :unreadable(:double_feed))
-      and scan.sheet == @sheets.get(scan.id)?.grid
+      and scan.sheet.value == @sheets.get(scan.id)?.packed.grid
       and every id: SheetId { @stuck_to.get(id) != scan.id }
   }
 
@@ -112,7 +112,7 @@ pub type Machine {
   claim every method {
     every id: SheetId {
       if @sheets.has(id) and id < old @next_to_load {
-        @sheets.get(id)?.grid == (old @sheets).get(id)?.grid
+        @sheets.get(id)?.packed.grid == (old @sheets).get(id)?.packed.grid
       }
     }
   }
@@ -195,12 +195,12 @@ pub fn Machine.set_form(edit self, take form: Form) {
 }
 
 // Puts a sheet at the back of the hopper.
-pub fn Machine.load(edit self, take grid: Grid) -> SheetId {
+pub fn Machine.load(edit self, grid: Grid) -> SheetId {
   claim succeeds == (old @loaded() < 20_000)
   claim @loaded() == old @loaded() + Int(succeeds)
   claim if succeeds {
     result == old @next_to_load
-      and @sheets.get(result)?.grid.value == old grid
+      and @sheets.get(result)?.packed.grid == grid
       and not @stuck_to.has(result)
   }
 
@@ -208,7 +208,7 @@ pub fn Machine.load(edit self, take grid: Grid) -> SheetId {
 
   if @loaded() >= max_sheets { fail Refusal.full }
   id = @next_to_load
-  @sheets.put(id, Sheet { grid: Frozen.of(grid) })
+  @sheets.put(id, Sheet { packed: Frozen.of(grid.packed()) })
   @hopper.put(@back, id)
   @back += 1
   @next_to_load += 1
@@ -216,7 +216,7 @@ pub fn Machine.load(edit self, take grid: Grid) -> SheetId {
 }
 
 // Loads two sheets that will be fed together, and returns their numbers.
-pub fn Machine.load_stuck(edit self, take top: Grid, take bottom: Grid) -> (SheetId, SheetId) {
+pub fn Machine.load_stuck(edit self, top: Grid, bottom: Grid) -> (SheetId, SheetId) {
   claim succeeds == (old @loaded() + 2 <= 20_000)
   claim @loaded() == old @loaded() + (if succeeds { 2 } else { 0 })
   claim if succeeds {
@@ -224,7 +224,7 @@ pub fn Machine.load_stuck(edit self, take top: Grid, take bottom: Grid) -> (Shee
   }
 
   claim if succeeds {
-    @sheets.get(result.0)?.grid.value == old top and @sheets.get(result.1)?.grid.value == old bottom
+    @sheets.get(result.0)?.packed.grid == top and @sheets.get(result.1)?.packed.grid == bottom
   }
 
   claim if succeeds {
@@ -252,14 +252,15 @@ pub fn Machine.feed(edit self) -> Scan {
   claim if succeeds and result.dragged is none {
     old @form is some(form)
       and (old @sheets).get(result.id) is some(sheet)
-      and result.reading == reader.read_sheet(form.value, sheet.grid.value)
+      and result.reading == reader.read_sheet(form.value, sheet.packed.grid)
   }
 
   if @path is not none { fail Refusal.path_occupied }
   form = @form else fail Refusal.no_form
   id = @hopper.get(@front) else fail Refusal.hopper_empty
   sheet = @sheets.at(id)
-  scan = Scan(id, @stuck_to.get(id), form, sheet.grid).resumed(sheet.kept)
+  scan =
+    Scan(id, @stuck_to.get(id), form, Frozen.of(sheet.packed.value.unpacked())).resumed(sheet.kept)
   @hopper.remove(@front)
   if scan.dragged is not none { @hopper.remove(@front + 1) }
   @path = Frozen.of(scan)
