@@ -1,14 +1,8 @@
 # Notes
 
 ## Open questions
-- **What should `keep` do if the form has changed by the sheet's next feed?** The ticket has every
-  kept decision stand, but the new form may read its row without doubt, put its letter on a clean or
-  erased bubble or on none, or give the sheet a fault. Rule 9 forbids a decision there, so that one is
-  dropped, and the others stand. Two things are for the owner to confirm:
-  - A dropped decision is gone, even if the old form comes back. So one feed under the wrong form can
-    cost an operator all of a sheet's decisions.
-  - A decision is a row and a letter. If the new form moves that letter to another bubble that has
-    pencil, it still stands, as the ticket says, though the operator chose it under the old form.
+- **Should a feed with a fault drop a sheet's kept decisions?** It does, so one feed under the wrong
+  form can cost an operator all of them.
 
 ## Rules that must always hold
 1. No answer is guessed. The machine reads a row with two marks, or with a mark that might be an
@@ -31,6 +25,7 @@
 11. Decisions are carried to a feed only if the REFEED for that feed said `keep`.
 12. A sheet is accepted as `clear` with every row blank only if it has no cell above 1 outside its edge
     columns.
+13. A decision stands only for the very bubbles that it was made for, and short memory doesn't lose it.
 
 ## Other rules
 - Rows must be evenly spaced and of like height. If one step between timing marks is at least twice

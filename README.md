@@ -131,7 +131,8 @@ A refused request changes nothing, and gets `ERR` and one word: `bad_arguments`,
 sheet in the path), `not_aside`, `unreadable`, `bad_row`, `bad_answer` or `full` (20,000 sheets have
 been loaded since the last reset, or memory is short). After `unknown_command`, `line_too_long` (over
 64 KiB) or `overloaded`, the server closes the connection. 20,000 of the largest sheets take about
-460 MB, whether they're in the hopper or the aside tray, and up to 6 MB more with their decisions.
+390 MB, whether they're in the hopper or the aside tray. That includes room for all of their decisions,
+which is set aside as each is loaded, so it doesn't grow with the number of forms.
 
 A caller may send requests ahead of their replies, but has to keep reading as it sends. The server
 stops reading while its replies are backed up, and cuts the caller off after 60 seconds of that.
@@ -147,10 +148,10 @@ had when it was last set aside, by ASIDE or by a STACK that diverted it. They're
 next FEED, and are then like any others, so another `keep` carries them on. `keep` is in lower case.
 Any other word after N, or anything after `keep`, is `bad_arguments`, which comes before `not_aside`.
 
-If the form has changed by that FEED, each kept decision stands only if SETTLE would take it then. So
-one is dropped if its row is no longer `?`, or its letter no longer names a mark or a doubtful bubble,
-and all are dropped if the sheet now has a fault. A dropped decision doesn't come back with the old
-form. One that stands keeps its letter, even if the new form gives that letter to another bubble.
+A kept decision, including `-` or `*`, stands only if its row has just the same bubbles, in the same
+columns, as when it was made. It doesn't matter how the form was written, what its other rows are, or
+which forms were in force meanwhile. If the sheet is read with other bubbles in that row, the decision
+is gone for good. All are dropped if the sheet now has a fault.
 
 **VIEW** gives the cells that each bubble was judged from, upright, with `/` between lines, as in
 `A=98/79 B=00/45`. Rows count from 1.
@@ -198,8 +199,8 @@ that applies, and a refused SETTLE records none of its decisions:
 - A new sheet has no decisions. One that's set aside keeps just those that it had in the path, and
   nothing that's done to another sheet changes them. `REFEED N keep` keeps them, and `REFEED N`
   discards them.
-- If the form is the same as at its last feed, a sheet is fed with all of its kept decisions, and no
-  others. Under a different form, it has just those that SETTLE would take then.
+- When a sheet is read again, a kept decision stands exactly if its row has the same bubbles, in the
+  same columns, as when it was made. The sheet gets no others.
 
 **Moving it**
 - STACK accepts the sheet in the path exactly when its latest feed had no fault, and every ambiguous
@@ -240,17 +241,18 @@ that applies, and a refused SETTLE records none of its decisions:
 - They rely on the library to run each step alone and keep its result. Callers that act at once are
   tested, and so are the time limits, the longest line and the closing of HTTP, TLS and STUN
   connections. The 60 seconds for a caller that doesn't read are the library's, and have no test here.
-- They say nothing of memory. That a sheet which was taken can still be stacked, set aside with its
-  decisions, refed and listed when memory is short is only tested.
+- Of memory, they say only that a sheet has a place for each row's decision from the time that it's
+  loaded. That it can still be stacked, set aside with its decisions, refed and listed when memory is
+  short is only tested.
 - They don't rule out a panic. Indexes and sums that the compiler can't prove safe are checked at run
   time, and a panic in a request ends only that connection.
 
 The tests include generated sheets, forms and damaged tracks, and plain models of stray ink, of an
 operator's decisions and of the paper path. The scripts in test/ run the built server with a full
 hopper of the largest sheets, and with too little memory for large sheets, for a mix of sizes, for a
-second pass or for kept decisions.
+second pass or for kept decisions. One settles every row of a full hopper, with a new FORM for each feed.
 
 ## The code
 In src/, `grid` and `form` are the inputs. `timing`, `bubbles`, `stray` and `reader` read a sheet,
-`scan` holds that reading and an operator's decisions, and `machine` moves the sheet. `protocol`,
-`reply` and `talk` speak to callers.
+`scan` holds that reading and an operator's decisions, `outline` remembers the bubbles that each was
+made for, and `machine` moves the sheet. `protocol`, `reply` and `talk` speak to callers.

@@ -11,7 +11,7 @@ pub type Form { pub readonly rows: List<List<Span>> }
   claim every row in @rows { is_row(row) }
 
 // For claims: each bubble has a letter, and shares no cell with another or with the timing track.
-spec fn is_row(bubbles: [Span]) -> Bool {
+pub spec fn is_row(bubbles: [Span]) -> Bool {
   1 <= bubbles.size <= 26
     and (every columns in bubbles { 1 <= columns.start and columns.end - 1 <= 62 })
     and every at in 1..bubbles.size { bubbles[at - 1].end <= bubbles[at].start }

@@ -66,8 +66,8 @@ pub fn Grid.patch(self, lines: Span, columns: Span) -> List<Darkness> {
 // A grid with its lines end to end. Thousands of sheets wait like this, since a list for each line
 // would cost them at least 24 bytes a line.
 pub type Packed {
-  width: Int,
-  pub readonly height: Size,
+  width: u8,
+  pub readonly height: u16,
   cells: List<Darkness>,
   pub readonly grid: ProofOnly<Grid>,
 }
@@ -86,7 +86,7 @@ pub fn Grid.packed(self) -> Packed {
     cells.extend(line)
   }
 
-  Packed { width: @width, height: @lines.size, cells, grid: proof_only(self) }
+  Packed { width: u8(@width), height: u16(@lines.size), cells, grid: proof_only(self) }
 }
 
 pub fn Packed.unpacked(self) -> Grid {

@@ -4,7 +4,7 @@ import ./form { Form }
 import ./grid { Grid, Packed }
 import ./reader { Status }
 import ./refusal { Refusal }
-import ./scan as scans { Decision, Kept, Scan, Verdict, View }
+import ./scan as scans { Decision, Held, Kept, Scan, View }
 
 const max_sheets = 20_000  // Between one reset and the next.
 
@@ -20,7 +20,7 @@ pub type Tray = accepted | aside
 
 // `kept` is the decisions that it was last set aside with, unless a REFEED has discarded them. They
 // have no table of their own, since that would have to grow after the last load that memory allows.
-data Sheet { packed: Frozen<Packed>, kept: Kept = [] }
+data Sheet { packed: Frozen<Packed>, kept: Kept }
 
 // A sheet in a tray. `arrival` is how many sheets had come to either tray before it.
 data Stacked { status: Status, arrival: Int }
@@ -60,6 +60,11 @@ pub type Machine {
     @sheets.has(id) == (@first_id <= id < @next_to_load and not @accepted.has(id))
   }
 
+  // It has the same room for decisions all along, so none has to be found when memory is full.
+  claim every id: SheetId {
+    if @sheets.get(id) is some(sheet) { scans.has_room(sheet.kept, sheet.packed.height) }
+  }
+
   // The sheets in a tray came one at a time, and before any that's still to come.
   claim is_in_sequence(@accepted, @arrivals) and is_in_sequence(@aside, @arrivals)
 
@@ -95,10 +100,16 @@ pub type Machine {
 
   // A sheet has no decisions while it's dragged by another, and only its own moves change them.
   claim every id: SheetId {
-    if @stuck_to.get(id) is some(below) { @kept_for(below).is_empty() }
+    if @stuck_to.get(id) is some(below) { scans.holds_nothing(@kept_for(below)) }
   }
   claim every method except [eject, refeed, reset] {
-    every id: SheetId { @kept_for(id) == (old self).kept_for(id) }
+    every id: SheetId {
+      if id < old @next_to_load {
+        @kept_for(id) == (old self).kept_for(id)
+      } else {
+        scans.holds_nothing(@kept_for(id))
+      }
+    }
   }
 
   // A pair stays stuck until it's set aside, and a sheet that's alone stays alone.
@@ -144,7 +155,7 @@ spec fn Machine.is_in_hopper(self, id: SheetId) -> Bool {
   any turn in @front..@back { @hopper.get(turn) == id }
 }
 
-spec fn Machine.kept_for(self, id: SheetId) -> [Verdict?] {
+spec fn Machine.kept_for(self, id: SheetId) -> [Held?] {
   if @sheets.get(id) is some(sheet) { sheet.kept } else { [] }
 }
 
@@ -208,7 +219,8 @@ pub fn Machine.load(edit self, grid: Grid) -> SheetId {
 
   if @loaded() >= max_sheets { fail Refusal.full }
   id = @next_to_load
-  @sheets.put(id, Sheet { packed: Frozen.of(grid.packed()) })
+  kept = scans.nothing_kept(grid.lines.size)
+  @sheets.put(id, Sheet { packed: Frozen.of(grid.packed()), kept })
   @hopper.put(@back, id)
   @back += 1
   @next_to_load += 1
@@ -248,7 +260,10 @@ pub fn Machine.feed(edit self) -> Scan {
 
   claim if succeeds { result.form == old @form }
   claim if succeeds { result.is_resumed_from((old self).kept_for(result.id)) }
-  claim if succeeds and (old self).kept_for(result.id).is_empty() { result.verdicts.is_empty() }
+  claim if succeeds and scans.holds_nothing((old self).kept_for(result.id)) {
+    result.verdicts.is_empty()
+  }
+
   claim if succeeds and result.dragged is none {
     old @form is some(form)
       and (old @sheets).get(result.id) is some(sheet)
@@ -361,9 +376,7 @@ pub fn Machine.eject(edit self, id: SheetId, wanted: Tray) -> Tray {
   // A sheet that's set aside keeps just the decisions that it had in the path, and no other gets
   // them.
   claim if succeeds and result is :aside and old @path is some(scan) {
-    every row: Int {
-      scans.verdict_in(@kept_for(id), row) == scan.verdicts.get(row)
-    }
+    scan.value.is_kept_in(@kept_for(id))
   }
 
   claim every other: SheetId {
@@ -405,14 +418,18 @@ pub fn Machine.refeed(edit self, id: SheetId, keeps_decisions: Bool) {
   // Its decisions go with it exactly when that's asked for, and other sheets keep theirs.
   claim every other: SheetId {
     if succeeds and other == id and not keeps_decisions {
-      @kept_for(other).is_empty()
+      scans.holds_nothing(@kept_for(other))
     } else {
       @kept_for(other) == (old self).kept_for(other)
     }
   }
 
   if not @aside.has(id) { fail Refusal.not_aside }
-  if not keeps_decisions { @sheets.at_to_edit(id).kept = [] }
+  if not keeps_decisions {
+    edit sheet = @sheets.at_to_edit(id)
+    sheet.kept = scans.nothing_kept(sheet.packed.height)
+  }
+
   @aside.remove(id)
   @hopper.put(@back, id)
   @back += 1

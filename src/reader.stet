@@ -189,6 +189,17 @@ pub fn judged_cells(form: Form, sheet: Grid) -> List<List<Bubble>> {
   List.filled_by(marks.size, at => form.rows[at].map(columns => upright.patch(marks[at], columns)))
 }
 
+// A row's cells and answer depend on its own bubbles, and not on the rest of the form.
+pub proof fn rows_stand_alone(one: Form, other: Form, sheet: Grid, at: Int) {
+  require read_sheet(one, sheet) is :rows(_, _) and read_sheet(other, sheet) is :rows(_, _)
+  require 0 <= at < one.rows.size and one.rows.get(at) == other.rows.get(at)
+
+  claim judged_cells(one, sheet)[at] == judged_cells(other, sheet)[at]
+  claim read_sheet(one, sheet) is :rows(_, rows)
+    and read_sheet(other, sheet) is :rows(_, others)
+    and rows[at].answer == others[at].answer
+}
+
 // A sheet gives the same rows, or the same fault, whichever way up it's fed.
 pub proof fn either_way_up(form: Form, sheet: Grid) {
   claim match read_sheet(form, sheet) {

@@ -3,15 +3,19 @@ import ./bubbles { Bubble, Row }
 import ./form { Form }
 import ./grid { Grid, Span }
 import ./machine { SheetId }
+import ./outline { Outline }
 import ./reader { Reading, Status }
 import ./refusal { Refusal }
 
 // A person's answer. It's a type apart from the machine's, so that neither can pass for the other.
 pub type Verdict = choice(u8) | blank | void
 
-// A sheet's decisions between feeds, with row 1 first. Every sheet may have these when memory is
-// already full, and a Map would take many times the room.
-pub type Kept = List<Verdict?>
+// A decision between feeds, and the bubbles that it was made for.
+pub data Held { verdict: Verdict, outline: Outline }
+
+// A sheet's decisions between feeds, with row 1 first. It has a place for each row that the sheet
+// could have, from the moment that it's loaded, since memory may be full when they're made.
+pub type Kept = List<Held?>
 
 // In this module rows count from 1, as they do for callers.
 pub data Decision { row: Int, verdict: Verdict }
@@ -131,31 +135,63 @@ pub fn Scan.settled(self, decisions: [Decision]) -> Scan {
   Scan { ..self, verdicts }
 }
 
-pub spec fn verdict_in(kept: [Verdict?], row: Int) -> Verdict? {
+// For claims: there's a place for each row of a sheet that's this high.
+pub spec fn has_room(kept: [Held?], height: Int) -> Bool { kept.size == (height + 1) / 2 }
+
+pub spec fn holds_nothing(kept: [Held?]) -> Bool {
+  every place in kept { place is none }
+}
+
+spec fn held_in(kept: [Held?], row: Int) -> Held? {
   if 1 <= row <= kept.size { kept[row - 1] } else { none }
 }
 
-pub fn Scan.kept(self) -> Kept {
-  claim every row: Int { verdict_in(result, row) == @verdicts.get(row) }
-
-  if @verdicts.is_empty() { return [] }
-  List.filled_by(@form.rows.size, at => @verdicts.get(at + 1))
+spec fn Scan.has_bubbles_of(self, held: Held, row: Int) -> Bool {
+  @form.rows.get(row - 1) is some(columns) and held.outline.traces(columns)
 }
 
-// For claims: it has each of these decisions that's allowed, and no other.
-pub spec fn Scan.is_resumed_from(self, earlier: [Verdict?]) -> Bool {
+pub fn nothing_kept(height: Size) -> Kept {
+  claim has_room(result, height) and holds_nothing(result)
+
+  List.filled(height.ceil_div(2), none)  // Each timing mark needs a gap between it and the next.
+}
+
+// For claims: these are just its decisions, each with the bubbles of its row.
+pub spec fn Scan.is_kept_in(self, kept: [Held?]) -> Bool {
   every row: Int {
-    if verdict_in(earlier, row) is some(verdict)
-        and @refusal_of(Decision { row, verdict }) is none {
-      @verdicts.get(row) == verdict
+    match held_in(kept, row) {
+      none => not @verdicts.has(row)
+      some(held) => @verdicts.get(row) == held.verdict and @has_bubbles_of(held, row)
+    }
+  }
+}
+
+pub fn Scan.kept(self) -> Kept {
+  claim @is_kept_in(result) and has_room(result, @sheet.lines.size)
+
+  var kept = nothing_kept(@sheet.lines.size)
+  for row, verdict in @verdicts {
+    kept[row - 1] = Held { verdict, outline: Outline(@form.rows[row - 1]) }
+  }
+
+  kept
+}
+
+// For claims: it has each of these decisions that's allowed and whose row has the same bubbles, and
+// no other.
+pub spec fn Scan.is_resumed_from(self, earlier: [Held?]) -> Bool {
+  every row: Int {
+    if held_in(earlier, row) is some(held)
+        and @has_bubbles_of(held, row)
+        and @refusal_of(Decision { row, verdict: held.verdict }) is none {
+      @verdicts.get(row) == held.verdict
     } else {
       not @verdicts.has(row)
     }
   }
 }
 
-// The same scan, with the decisions from its sheet's last feed. The form may have changed since, so
-// any that SETTLE would now refuse are dropped.
+// The same scan, with those of its sheet's kept decisions whose rows still have the same bubbles.
 pub fn Scan.resumed(take self, earlier: Kept) -> Scan {
   proved require @verdicts.is_empty()
 
@@ -166,14 +202,17 @@ pub fn Scan.resumed(take self, earlier: Kept) -> Scan {
     and result.sheet == (old self).sheet
     and result.reading == (old self).reading
 
-  if earlier.is_empty() { return self }
+  if earlier.all(place => place is none) { return self }
   :rows(_, rows) = @reading else return self
   cells = reader.judged_cells(@form.value, @sheet.value)
   var verdicts = Map<Int, Verdict>()
-  for at, decided in earlier {
-    verdict = decided else continue
+  for at, place in earlier {
+    Held { verdict, outline: made_for } = place else continue
     row = at + 1
-    if objection_to(Decision { row, verdict }, rows, cells) is none { verdicts[row] = verdict }
+    if objection_to(Decision { row, verdict }, rows, cells) is none
+        and made_for.matches(@form.rows[at]) {
+      verdicts[row] = verdict
+    }
   }
 
   Scan { ..self, verdicts }
@@ -225,13 +264,17 @@ pub proof fn a_decision_is_harmless(scan: Scan, row: Int) {
   }
 }
 
-// The harm: an operator's work is lost or altered on the way round, though the form is the same.
-pub proof fn no_decision_is_lost(before: Scan, after: Scan) {
-  require before.dragged is none and after.dragged is none
-  require after.form == before.form and after.sheet == before.sheet
+// The harm: an operator's work is lost or altered on the way round, though its row is the same.
+pub proof fn no_decision_is_lost(before: Scan, after: Scan, row: Int) {
+  require after.sheet == before.sheet and after.reading is :rows(_, _)
+  require after.form.rows.get(row - 1) == before.form.rows.get(row - 1)
   require after.is_resumed_from(before.kept())
 
-  claim every row: Int { after.verdicts.get(row) == before.verdicts.get(row) }
+  claim after.verdicts.get(row) == before.verdicts.get(row)
+
+  if before.verdicts.has(row) {
+    reader.rows_stand_alone(before.form.value, after.form.value, before.sheet.value, row - 1)
+  }
 }
 
 // The harm: a decision is applied to bubbles that its operator wasn't looking at.
@@ -241,5 +284,9 @@ pub proof fn no_decision_moves(before: Scan, after: Scan, row: Int) {
   claim if after.verdicts.has(row) {
     after.verdicts.get(row) == before.verdicts.get(row)
       and after.form.rows.get(row - 1) == before.form.rows.get(row - 1)
+  }
+
+  if after.verdicts.has(row) and held_in(before.kept(), row) is some(held) {
+    outline.traces_one_row(held.outline, before.form.rows[row - 1], after.form.rows[row - 1])
   }
 }

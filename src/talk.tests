@@ -356,7 +356,7 @@ fn refeed_with_decisions(decisions: Str) {
   check([("ASIDE 1", "OK sheet=1 tray=aside"), ("REFEED 1 keep", "OK sheet=1")])
 }
 
-test "after a change of form, a kept decision stands only where SETTLE would take it" {
+test "after a change of form, a kept decision stands only in a row whose bubbles are the same" {
   (decisions, form, status, details) = each(
     // Row 1 is now read without doubt, and then so is row 3.
     ("1=B 3=*", "1:1,3 2:1,2,3", "settled", "A,B,* erasures=1B,2C settled=3"),
@@ -367,7 +367,7 @@ test "after a change of form, a kept decision stands only where SETTLE would tak
     // Row 2 comes into doubt.
     ("1=A 3=C", "1:1,2,3 1:2-3 1:1,2,3", "ambiguous", "A,?,C erasures=1C settled=1,3"),
     // Row 3's B moves to another bubble that has pencil.
-    ("1=A 3=B", "2:1,2,3 1:2,3", "settled", "A,B,B erasures=1C,2C settled=1,3"),
+    ("1=A 3=B", "2:1,2,3 1:2,3", "ambiguous", "A,B,? erasures=1C,2C settled=1"),
   )
   refeed_with_decisions(decisions)
   (word, tray) = if status == "ambiguous" { ("DIVERTED", "aside") } else { ("OK", "accepted") }

@@ -30,8 +30,8 @@ pub fn check(socket: net.Conn, request: Str, expected: Str) {
 pub fn large_sheet() -> Text { "99{"0".repeat(62)}{"/{"0".repeat(64)}".repeat(255)}" }
 
 // Loads large sheets until one is refused, and returns how many were taken.
-pub fn fill_memory(socket: net.Conn) -> Int {
-  request = "LOAD {large_sheet()}"
+pub fn fill_memory(socket: net.Conn, sheet: Text = large_sheet()) -> Int {
+  request = "LOAD {sheet}"
   var loaded = 0
   loop {
     reply = ask(socket, request)

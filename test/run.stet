@@ -95,7 +95,7 @@ fn settle_largest_sheets(socket: net.Conn, first_id: Int) {
   check(socket, "STACK {first_id}", "OK sheet={first_id} tray=accepted")
 
   id = first_id + 1
-  cells = "12".repeat(31)
+  cells = "14".repeat(31)
   check(socket, "FORM 1:1-62", "OK")
   check(socket, "LOAD {List.filled(256, "9{cells}0").join("/")}", "OK sheet={id}")
   _ = ask(socket, "FEED")
