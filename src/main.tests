@@ -462,6 +462,49 @@ test "a sheet that's settled and stacked at once is accepted only if the decisio
   })
 }
 
+test "a STACK that names answers moves the sheet only if it has them" with scenarios {
+  with_server(() => {
+    _ = ask("FORM 2:1,2\nLOAD 9950/0000/9090\nFEED")
+    expect ask("SETTLE 1 1=A").contains(" answers=A,B ")
+    expect ask_as("ann", "SETTLE 1 1=B").contains(" answers=B,B ")
+    for answers in ["A,B", "?,B", "B", "B,B,-"] {
+      expect ask("STACK 1 answers={answers}") == "ERR answers_differ"
+    }
+
+    expect ask("COUNT") == "OK loaded=1 hopper=0 path=1 accepted=0 aside=0"
+    expect ask("STACK 1 answers=B,B") == "OK sheet=1 tray=accepted"
+    expect ask("STACK 1 answers=B,B") == "ERR path_empty"
+
+    _ = ask("LOAD 9950/0000/9090\nLOAD 9900/0000/9000")
+    expect ask("FEED\nSTACK 2 answers=?,B").ends_with("\nDIVERTED sheet=2 tray=aside")
+    expect ask("FEED\nSTACK 3 answers=A,-").ends_with("\nOK sheet=3 tray=accepted")
+  })
+}
+
+test "a STACK that names answers gets the first refusal that applies" with scenarios {
+  malformed = each(
+    "STACK 2 answers=",
+    "STACK 1 answers=A,",
+    "STACK 1 answers=,A",
+    "STACK 1 answers=AB",
+    "STACK 1 answers=a",
+    "STACK 1 ANSWERS=A",
+    "STACK 1 A",
+    "STACK one answers=A",
+    "STACK 1 answers=A answers=A",
+    "ASIDE 1 answers=A",
+  )
+  with_server(() => {
+    expect ask("{malformed}\nSTACK 1 answers=A") == "ERR bad_arguments\nERR path_empty"
+    _ = ask("FORM 2:1,2\nLOAD 9900")
+    expect ask("FEED") == "OK sheet=1 status=timing_count expected=2 found=1"
+    expect ask("STACK 1 answers=A") == "ERR answers_differ"
+    expect ask("STACK 2 answers=A") == "ERR wrong_sheet"
+    expect ask(malformed) == "ERR bad_arguments"
+    expect ask("STACK 1") == "DIVERTED sheet=1 tray=aside"
+  })
+}
+
 test "a reset empties the machine, and doesn't reuse a sheet's number" with scenarios {
   with_server(() => {
     _ = ask("FORM 1:1\nLOAD 990\nLOAD 990 990\nLOAD 990\nLOAD 990")
