@@ -481,6 +481,23 @@ test "a STACK that names answers moves the sheet only if it has them" with scena
   })
 }
 
+test "a sheet that's settled anew and stacked at once is accepted only with the answer that's named"
+    with scenarios {
+  with_server(() => {
+    _ = ask("FORM 1:1,2\nLOAD 9950\nFEED\nSETTLE 1 1=A")
+    replies = simulate(only: [], () => {
+      tasks.map_index(2, i => ask_as("caller-{i}", ["SETTLE 1 1=B", "STACK 1 answers=A"][i]))
+    })
+
+    replaced = "OK sheet=1 status=settled orientation=upright answers=B erasures=none settled=1"
+    if replies[0] == "ERR path_empty" {
+      expect replies[1] == "OK sheet=1 tray=accepted"
+    } else {
+      expect replies == [replaced, "ERR answers_differ"] and ask("PATH") == replaced
+    }
+  })
+}
+
 test "a STACK that names answers gets the first refusal that applies" with scenarios {
   malformed = each(
     "STACK 2 answers=",

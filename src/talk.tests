@@ -586,6 +586,24 @@ fn Desk.settle(edit self, rulings: [Ruling]) {
   }
 }
 
+// Names every list that's one item away from the sheet's own answers.
+fn Desk.stack_with_other_answers(self) {
+  answers = @answers()
+  var others: List<List<Text>> = [answers[1..], answers[..2]]
+  for item in Symbol.all.map(symbol => symbol.text) + ["?"] {
+    others.push(answers + [item])
+    for at in 0..3 {
+      var changed = copy answers
+      changed[at] = item
+      if changed != answers or is_only_erased(@questions) { others.push(changed) }
+    }
+  }
+
+  for other in others {
+    expect ask("STACK 1 answers={other.join(",")}") == "ERR answers_differ"
+  }
+}
+
 test "any decisions are recorded or refused as they are at a plain desk" (
   paper: Paper,
   questions: [Question; 3],
@@ -616,12 +634,15 @@ test "any decisions are recorded or refused as they are at a plain desk" (
       }
     }
 
+    desk.stack_with_other_answers()
     expect ask("PATH") == desk.report()
   }
 
   is_sure = desk.status() is "clear" | "settled"
   (word, tray) = if is_sure { ("OK", "accepted") } else { ("DIVERTED", "aside") }
-  expect ask("STACK 1") == "{word} sheet=1 tray={tray}"
+  names_answers = each(false, true) and not is_only_erased(questions)
+  named = if names_answers { " answers={desk.answers().join(",")}" } else { "" }
+  expect ask("STACK 1{named}") == "{word} sheet=1 tray={tray}"
   expect ask("TRAY {tray}") == "OK 1={desk.status()}"
 }
 
