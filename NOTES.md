@@ -26,6 +26,7 @@
 12. A sheet is accepted as `clear` with every row blank only if it has no cell above 1 outside its edge
     columns.
 13. A decision stands only for the very bubbles that it was made for, and short memory doesn't lose it.
+14. A STACK that names answers never moves a sheet that has others.
 
 ## Other rules
 - Rows must be evenly spaced and of like height. If one step between timing marks is at least twice

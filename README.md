@@ -103,6 +103,7 @@ is there a reply to a line that's never finished, which isn't run.
 | `PATH` | `OK sheet=N status=…` | Repeats the reading of the sheet in the path |
 | `STACK N` | `OK sheet=N tray=accepted` | Stacks the sheet in the path, if it's `clear` or `settled` |
 | | `DIVERTED sheet=N tray=aside` | Otherwise sets it aside |
+| `STACK N answers=LIST` | as for `STACK N` | Does the same, but only if the sheet has just these answers |
 | `ASIDE N` | `OK sheet=N tray=aside` | Sets aside the sheet in the path |
 | `REFEED N` | `OK sheet=N` | Moves a sheet from the aside tray to the back of the hopper |
 | `REFEED N keep` | `OK sheet=N` | Does the same, and the sheet keeps its operator's decisions |
@@ -128,11 +129,20 @@ is there a reply to a line that's never finished, which isn't run.
 
 A refused request changes nothing, and gets `ERR` and one word: `bad_arguments`, `bad_grid`,
 `bad_form`, `no_form`, `hopper_empty`, `path_occupied`, `path_empty`, `wrong_sheet` (N isn't the
-sheet in the path), `not_aside`, `unreadable`, `bad_row`, `bad_answer` or `full` (20,000 sheets have
-been loaded since the last reset, or memory is short). After `unknown_command`, `line_too_long` (over
-64 KiB) or `overloaded`, the server closes the connection. 20,000 of the largest sheets take about
-390 MB, whether they're in the hopper or the aside tray. That includes room for all of their decisions,
-which is set aside as each is loaded, so it doesn't grow with the number of forms.
+sheet in the path), `not_aside`, `unreadable`, `bad_row`, `bad_answer`, `answers_differ` or `full`
+(20,000 sheets have been loaded since the last reset, or memory is short). After `unknown_command`,
+`line_too_long` (over 64 KiB) or `overloaded`, the server closes the connection.
+
+**If callers share a machine, use `STACK N answers=LIST`.** Another caller may settle the sheet or
+feed it again after you've seen it, and a plain STACK would accept it with answers that you never saw.
+LIST has to be exactly what PATH would show after `answers=` at that moment. Otherwise, or if the sheet
+has a fault, the reply is `ERR answers_differ`, and the sheet stays in the path. LIST is one or more
+items with commas between, each a capital letter, `-`, `*` or `?`. Anything else after N is
+`bad_arguments`, which comes first. Then come `path_empty` and `wrong_sheet`.
+
+20,000 of the largest sheets take about 390 MB, whether they're in the hopper or the aside tray. That
+includes room for all of their decisions, which is reserved as each is loaded, however many forms are
+used.
 
 A caller may send requests ahead of their replies, but has to keep reading as it sends. The server
 stops reading while its replies are backed up, and cuts the caller off after 60 seconds of that.
@@ -203,8 +213,10 @@ that applies, and a refused SETTLE records none of its decisions:
   same columns, as when it was made. The sheet gets no others.
 
 **Moving it**
-- STACK accepts the sheet in the path exactly when its latest feed had no fault, and every ambiguous
-  row from that feed has been settled. ASIDE never accepts a sheet.
+- A plain STACK accepts the sheet in the path exactly when its latest feed had no fault, and every
+  ambiguous row from that feed has been settled. ASIDE never accepts a sheet.
+- A STACK that names answers does the same if the sheet was read and has just those, with each decision
+  in its row. Otherwise it moves nothing. Each answer is parsed from its own item of the list.
 - A sheet whose rows were all read as blank is accepted only if it has no cell above 1 outside its edge
   columns.
 - A pair stays stuck until it's set aside or there's a reset. It's fed as a double feed, and neither
@@ -230,8 +242,8 @@ that applies, and a refused SETTLE records none of its decisions:
 - They cover one run of the server. A restart loses the form and every sheet, and numbers start again
   at 1, so a command that's retried after it can move a different sheet.
 - They end at the machine's answer. The wording of a reply is only tested, including its letters and
-  its row numbers. So it's only tested that each decision is shown in `answers=` and listed in
-  `settled=`, and that VIEW breaks a bubble's cells into the right lines.
+  its row numbers. So it's only tested that `answers=` spells out the list that STACK compares, that
+  each decision is listed in `settled=`, and that VIEW breaks a bubble's cells into the right lines.
 - That a form has the rows and columns that were written is only tested. So is the rest of parsing a
   line, that a valid one is taken and answered, and that a LOAD adds its sheets just once.
 - Which `ERR` word a refusal gets is only tested.

@@ -4,7 +4,7 @@ import ./form { Form }
 import ./grid { Grid, Packed }
 import ./reader { Status }
 import ./refusal { Refusal }
-import ./scan as scans { Decision, Held, Kept, Scan, View }
+import ./scan as scans { Decision, Held, Kept, Scan, Symbol, View }
 
 const max_sheets = 20_000  // Between one reset and the next.
 
@@ -333,9 +333,12 @@ pub fn Machine.settle(edit self, id: SheetId, decisions: [Decision]) -> Scan {
 }
 
 // Moves the waiting sheet to a tray, and returns that tray. It's the one that was asked for, unless
-// the sheet has to be diverted.
-pub fn Machine.eject(edit self, id: SheetId, wanted: Tray) -> Tray {
-  claim succeeds == (old @path is some(scan) and scan.id == id)
+// the sheet has to be diverted. A caller that gives `answers` moves only a sheet that has them.
+pub fn Machine.eject(edit self, id: SheetId, wanted: Tray, answers: List<Symbol>?) -> Tray {
+  claim succeeds
+    == (old @path is some(scan)
+      and scan.id == id
+      and (answers is none or (scan.reading is :rows(_, _) and answers == scan.value.answers())))
   claim if succeeds { @path is none }
   claim @loaded() == old @loaded()
 
@@ -384,6 +387,10 @@ pub fn Machine.eject(edit self, id: SheetId, wanted: Tray) -> Tray {
   }
 
   scan = @named(id)
+  if answers is some(named) and (scan.reading is :unreadable(_) or scan.value.answers() != named) {
+    fail Refusal.answers_differ
+  }
+
   status = scan.value.status()
   tray = if status is :clear | :settled { wanted } else { Tray.aside }
   @path = none

@@ -3,7 +3,7 @@ import ./form { Form }
 import ./grid { Grid }
 import ./machine { SheetId, Tray }
 import ./refusal { Refusal }
-import ./scan { Decision, Verdict }
+import ./scan { Decision, Symbol, Verdict }
 
 pub type Request =
   | set_form(Form)
@@ -11,7 +11,7 @@ pub type Request =
   | load_stuck(top: Grid, bottom: Grid)
   | feed
   | path
-  | eject(id: SheetId, wanted: Tray)
+  | eject(id: SheetId, wanted: Tray, answers: List<Symbol>?)
   | refeed(id: SheetId, keeps_decisions: Bool)
   | view(id: SheetId, row: Int)
   | settle(id: SheetId, decisions: List<Decision>)
@@ -21,10 +21,11 @@ pub type Request =
 
 pub fn parse(line: [u8]) -> Request {
   // A sheet is moved only by a line that names it, and is stacked only by STACK.
-  claim if succeeds and result is :eject(id, wanted) {
-    line.word_list() is [command, number]
+  claim if succeeds and result is :eject(id, wanted, answers) {
+    line.word_list() is [command, number, ..]
       and command == (if wanted is :accepted { "STACK" } else { "ASIDE" })
       and parsed_int(number) == id
+      and line.word_list().size == (if answers is none { 2 } else { 3 })
   }
 
   // Its decisions are kept exactly when the line says `keep`.
@@ -54,8 +55,10 @@ pub fn parse(line: [u8]) -> Request {
       :settle(id, decisions) => written is ["SETTLE", number, _, ..]
         and parse_number(number) == id
         and parse_decisions(written[2..]) == decisions
+      :eject(_, _, some(answers)) =>
+        written is ["STACK", _, list] and parse_answers(list) == answers
       :feed => written is ["FEED"]
-      :path | :eject(_, _) | :refeed(_, _) | :view(_, _) | :tray(_) | :count | :reset => true
+      :path | :eject(_, _, none) | :refeed(_, _) | :view(_, _) | :tray(_) | :count | :reset => true
     }
   }
 
@@ -67,8 +70,9 @@ pub fn parse(line: [u8]) -> Request {
     ["LOAD", top, bottom] => :load_stuck(parse_grid(top), parse_grid(bottom))
     ["FEED"] => :feed
     ["PATH"] => :path
-    ["STACK", id] => :eject(parse_number(id), :accepted)
-    ["ASIDE", id] => :eject(parse_number(id), :aside)
+    ["STACK", id] => :eject(parse_number(id), :accepted, answers: none)
+    ["STACK", id, list] => :eject(parse_number(id), :accepted, parse_answers(list))
+    ["ASIDE", id] => :eject(parse_number(id), :aside, answers: none)
     ["REFEED", id] => :refeed(parse_number(id), keeps_decisions: false)
     ["REFEED", id, "keep"] => :refeed(parse_number(id), keeps_decisions: true)
     ["VIEW", id, row] => :view(parse_number(id), parse_number(row))
@@ -92,6 +96,15 @@ spec fn spells(symbol: [u8], verdict: Verdict) -> Bool {
     :choice(bubble) => bubble < 26 and byte == 'A' + bubble
     :blank => byte == '-'
     :void => byte == '*'
+  }
+}
+
+spec fn spells_symbol(item: [u8], symbol: Symbol) -> Bool {
+  item is [byte] and match symbol {
+    :letter(bubble) => bubble < 26 and byte == 'A' + bubble
+    :blank => byte == '-'
+    :void => byte == '*'
+    :ambiguous => byte == '?'
   }
 }
 
@@ -119,6 +132,23 @@ fn parse_decisions(words: [Str]) -> List<Decision> {
   }
 
   decisions
+}
+
+fn parse_answers(word: Str) -> List<Symbol> {
+  // Each item gives one symbol, in order.
+  claim if succeeds {
+    word.strip_prefix("answers=") is some(list)
+      and result.size == list.parts(',').size
+      and every at, symbol in result { spells_symbol(list.parts(',')[at], symbol) }
+  }
+
+  list = word.strip_prefix("answers=") else fail Refusal.bad_arguments
+  var symbols = List<Symbol>()
+  for item in list.split(',') {
+    symbols.push(if item == "?" { :ambiguous } else { parse_verdict(item).symbol() })
+  }
+
+  symbols
 }
 
 fn parse_verdict(word: Str) -> Verdict {

@@ -9,8 +9,9 @@ pub type Refusal =
   | hopper_empty
   | path_occupied  // The last sheet is still waiting for its command.
   | path_empty
-  | wrong_sheet  // The sheet in the path isn't the one that the command names.
-  | not_aside    // The sheet that's to be refed isn't in the aside tray.
-  | unreadable   // The sheet has a fault, and so has no rows.
-  | bad_row      // There's no such row, or it can't be settled.
-  | bad_answer   // The row has no such bubble, or it's clean or erased.
+  | wrong_sheet     // The sheet in the path isn't the one that the command names.
+  | not_aside       // The sheet that's to be refed isn't in the aside tray.
+  | unreadable      // The sheet has a fault, and so has no rows.
+  | bad_row         // There's no such row, or it can't be settled.
+  | bad_answer      // The row has no such bubble, or it's clean or erased.
+  | answers_differ  // The sheet in the path doesn't have the answers that a STACK names.

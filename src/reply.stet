@@ -1,8 +1,8 @@
 // The wording of replies. README.md describes it.
-import ./bubbles { Answer, Row }
+import ./bubbles { Row }
 import ./machine { Counts, SheetId }
 import ./reader { Status }
-import ./scan as scans { Scan, Verdict, View }
+import ./scan as scans { Scan, Symbol, Verdict, View }
 
 pub fn counts(all: Counts) -> Text {
   "OK loaded={all.loaded} hopper={all.hopper} path={all.path}"
@@ -17,9 +17,8 @@ pub fn tray(sheets: [(SheetId, Status)]) -> Text {
 
 pub fn scan(fed: Scan) -> Text {
   details = match fed.reading {
-    :rows(orientation, rows) =>
-      " orientation={orientation.name} answers={answers(rows, fed.verdicts)}"
-        + " erasures={erasures(rows)}{settled_rows(fed.verdicts)}"
+    :rows(orientation, rows) => " orientation={orientation.name} answers={answers(fed.answers())}"
+      + " erasures={erasures(rows)}{settled_rows(fed.verdicts)}"
     :unreadable(:timing_count(expected, found)) => " expected={expected} found={found}"
     :unreadable(:stray_ink(line)) => " line={line}"
     :unreadable(_) => ""
@@ -53,26 +52,18 @@ table status_word(status: Status) -> Str {
   :unreadable(:blank_with_ink)     => "blank_with_ink"
 }
 
-fn answers(rows: [Row], verdicts: Map<Int, Verdict>) -> Text {
-  symbols = List.filled_by(rows.size, at => match verdicts.get(at + 1) {
-    none => answer_symbol(rows[at].answer)
-    some(:choice(bubble)) => letter(bubble)
-    some(:blank) => "-"
-    some(:void) => "*"
-  })
-
-  symbols.join(",")
-}
+fn answers(symbols: [Symbol]) -> Text { symbols.map(symbol => symbol_text(symbol)).join(",") }
 
 fn settled_rows(verdicts: Map<Int, Verdict>) -> Text {
   if verdicts.is_empty() { return "" }
   " settled={verdicts.keys().sorted().map(row => "{row}").join(",")}"
 }
 
-fn answer_symbol(answer: Answer) -> Text {
-  match answer {
-    :choice(bubble) => letter(bubble)
+fn symbol_text(symbol: Symbol) -> Text {
+  match symbol {
+    :letter(bubble) => letter(bubble)
     :blank => "-"
+    :void => "*"
     :ambiguous => "?"
   }
 }

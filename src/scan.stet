@@ -10,6 +10,15 @@ import ./refusal { Refusal }
 // A person's answer. It's a type apart from the machine's, so that neither can pass for the other.
 pub type Verdict = choice(u8) | blank | void
 
+// One item of `answers=`, which doesn't say whether a person or the machine gave it.
+pub type Symbol = letter(Size) | blank | void | ambiguous
+
+pub table Verdict.symbol(self) -> Symbol {
+  :choice(bubble) => :letter(bubble)
+  :blank          => :blank
+  :void           => :void
+}
+
 // A decision between feeds, and the bubbles that it was made for.
 pub data Held { verdict: Verdict, outline: Outline }
 
@@ -224,6 +233,31 @@ fn objection_to(decision: Decision, rows: [Row], cells: [List<Bubble>]) -> Refus
   :choice(chosen) = verdict else return none
   bubble = cells[row - 1].get(chosen) else return :bad_answer
   if bubbles.has_pencil(bubble) { none } else { :bad_answer }
+}
+
+// What a caller is shown, and may name in a STACK. A sheet with a fault has none.
+pub fn Scan.answers(self) -> List<Symbol> {
+  claim result.size == if @reading is :rows(_, rows) { rows.size } else { 0 }
+
+  // A row shows its decision if it has one, and is `?` just while it's still in doubt.
+  claim if @reading is :rows(_, rows) {
+    every at, symbol in result {
+      match (@verdicts.get(at + 1), symbol) {
+        (some(verdict), _) => symbol == verdict.symbol()
+        (none, :letter(bubble)) => rows[at].answer == :choice(bubble)
+        (none, :blank) => rows[at].answer is :blank
+        (none, :ambiguous) => rows[at].answer is :ambiguous
+        (none, :void) => false
+      }
+    }
+  }
+
+  :rows(_, rows) = @reading else return []
+  List.filled_by(rows.size, at => match rows[at].answer {
+    :choice(bubble) => Symbol.letter(bubble)
+    :blank => :blank
+    :ambiguous => @verdicts.get(at + 1)?.symbol() else :ambiguous
+  })
 }
 
 // For claims: there's no fault, and every row that was read as `?` has been settled.

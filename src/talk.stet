@@ -59,7 +59,7 @@ fn respond(request: Request) -> Text {
   claim before Machine.load(_, grid) { request == :load(grid) or request is :load_stuck(_, _) }
   claim before Machine.load_stuck(_, top, bottom) { request == :load_stuck(top, bottom) }
   claim before Machine.feed(_) { request is :feed }
-  claim before Machine.eject(_, id, wanted) { request == :eject(id, wanted) }
+  claim before Machine.eject(_, id, wanted, answers) { request == :eject(id, wanted, answers) }
   claim before Machine.refeed(_, id, keeps_decisions) { request == :refeed(id, keeps_decisions) }
   claim before Machine.settle(_, id, decisions) {
     request is :settle(named, written) and named == id and written == decisions
@@ -73,7 +73,7 @@ fn respond(request: Request) -> Text {
   claim if succeeds and request is :load_stuck(_, _) { Machine.load_stuck returned _ }
   claim if succeeds and request is :feed { Machine.feed returned _ }
   claim if succeeds and request is :path { Machine.waiting returned _ }
-  claim if succeeds and request is :eject(_, _) { Machine.eject returned _ }
+  claim if succeeds and request is :eject(_, _, _) { Machine.eject returned _ }
   claim if succeeds and request is :refeed(_, _) { Machine.refeed returned _ }
   claim if succeeds and request is :view(id, row) { Machine.view(id: id, row: row) returned _ }
   claim if succeeds and request is :settle(_, _) { Machine.settle returned _ }
@@ -98,8 +98,8 @@ fn respond(request: Request) -> Text {
     }
     :feed => reply.scan(shared_state.change(Scanner, (scanner, _) => scanner.feed()))
     :path => reply.scan(shared_state.read(Scanner, scanner => scanner.waiting()))
-    :eject(id, wanted) => {
-      tray = shared_state.change(Scanner, (scanner, _) => scanner.eject(id, wanted))
+    :eject(id, wanted, answers) => {
+      tray = shared_state.change(Scanner, (scanner, _) => scanner.eject(id, wanted, answers))
       "{if tray == wanted { "OK" } else { "DIVERTED" }} sheet={id} tray={tray.name}"
     }
     :refeed(id, keeps_decisions) => {

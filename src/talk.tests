@@ -877,7 +877,7 @@ test "decisions stay with their own sheets, as they do in plain lists" (
 }
 
 test "any request gets a reply of one line" (command: Text, blocks: List<Text>, bytes: List<u8>) {
-  word = each("FORM", "LOAD", "STACK", "TRAY", "REFEED", "VIEW", "SETTLE 1", command)
+  word = each("FORM", "LOAD", "STACK", "TRAY", "REFEED", "VIEW", "SETTLE 1", "STACK 1", command)
   expect not ask("{word} {blocks.join(" ")}").has('\n')
   _ = protocol.parse(bytes) catch _ { return }
 }
