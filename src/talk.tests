@@ -415,7 +415,21 @@ test "a kept decision goes by its own row's bubbles, however the form is written
   check_refeed(1, "2:1,2", "ambiguous orientation=upright answers=?,? erasures=none")
 }
 
-test "a feed with a fault drops the kept decisions, and they don't come back with the form" {
+test "kept decisions outlast feeds that end in a fault, but not a plain REFEED" {
+  feed_and_settle(1, "2:1,2", "99900/00000/95500", "1=B 2=A")
+  check_refeed(1, "3:1,2", "timing_count expected=3 found=2")
+  check_refeed(1, "2:3", "blank_with_ink")
+  check_refeed(1, "2:1,2", "settled orientation=upright answers=B,A erasures=none settled=1,2")
+  check_refeed(1, "3:1,2", "timing_count expected=3 found=2")
+  check([
+    ("STACK 1", "DIVERTED sheet=1 tray=aside"),
+    ("REFEED 1", "OK sheet=1"),
+    ("FEED", "OK sheet=1 status=timing_count expected=3 found=2"),
+  ])
+  check_refeed(1, "2:1,2", "ambiguous orientation=upright answers=?,? erasures=none")
+}
+
+test "a feed with a fault shows no decisions, and they come back with the form" {
   (form, fault) = each(("2:1,2,3", "timing_count expected=2 found=3"), ("3:1,2,4", "too_narrow"))
   refeed_with_decisions("1=A 3=C")
   check([
@@ -424,7 +438,10 @@ test "a feed with a fault drops the kept decisions, and they don't come back wit
     ("STACK 1", "DIVERTED sheet=1 tray=aside"),
     ("FORM 3:1,2,3", "OK"),
     ("REFEED 1 keep", "OK sheet=1"),
-    ("FEED", "OK sheet=1 status=ambiguous orientation=upright answers=?,B,? erasures=1C,2C"),
+    (
+      "FEED",
+      "OK sheet=1 status=settled orientation=upright answers=A,B,C erasures=1C,2C settled=1,3",
+    ),
   ])
 }
 
