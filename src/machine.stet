@@ -112,6 +112,14 @@ pub type Machine {
     }
   }
 
+  // The harm: an operator's work is lost though the sheet wasn't read again, and nobody asked.
+  claim every method except [refeed, reset] {
+    every id in 0..old @next_to_load {
+      @kept_for(id) == (old self).kept_for(id)
+        or (old @path is some(scan) and scan.id == id and scan.reading is :rows(_, _))
+    }
+  }
+
   // A pair stays stuck until it's set aside, and a sheet that's alone stays alone.
   claim every method except [reset] {
     every id in 0..old @next_to_load {

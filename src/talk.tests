@@ -808,7 +808,7 @@ fn Model.feed(edit self) {
       } else {
         expect report.starts_with("OK sheet={id} status={status}")
         expect not report.contains("settled")
-        @path = Fed { id, batch, status, report }
+        @path = Fed { id, batch, status, report, decided }
       }
     }
   }
@@ -890,6 +890,22 @@ test "decisions stay with their own sheets, as they do in plain lists" (
   // Two sheets wait in the hopper and two in the aside tray, and they keep going round.
   steps.extend([:refeed(0, true), :refeed(1, true)])
   for (at, keeps, step) in rounds { steps.extend([:refeed(at, keeps), :feed, step, :aside]) }
+  check_against_model(edit model, steps)
+}
+
+test "decisions outlast any run of feeds under the wrong form, as they do in plain lists" (
+  rounds: List<(Layout, Bool, Step)>,
+) {
+  var model = Model {}, steps: List<Step> = [:set_form(:three_rows)]
+  for symbol in [Symbol.a, :void] {
+    steps.extend([:load(:ambiguous), :feed, :settle(symbol), :aside])
+  }
+
+  for (layout, is_stacked, step) in rounds {
+    ending = if is_stacked and layout is :two_rows { Step.stack } else { :aside }
+    steps.extend([:refeed(0, true), :set_form(layout), :feed, step, ending])
+  }
+
   check_against_model(edit model, steps)
 }
 
