@@ -1,8 +1,7 @@
 # Notes
 
 ## Open questions
-- **Should a feed with a fault drop a sheet's kept decisions?** It does, so one feed under the wrong
-  form can cost an operator all of them.
+None.
 
 ## Rules that must always hold
 1. No answer is guessed. The machine reads a row with two marks, or with a mark that might be an
@@ -25,7 +24,8 @@
 11. Decisions are carried to a feed only if the REFEED for that feed said `keep`.
 12. A sheet is accepted as `clear` with every row blank only if it has no cell above 1 outside its edge
     columns.
-13. A decision stands only for the very bubbles that it was made for, and short memory doesn't lose it.
+13. A decision stands only for the very bubbles that it was made for, and neither a fault nor short
+    memory loses it.
 14. A STACK that names answers never moves a sheet that has others.
 
 ## Other rules

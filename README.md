@@ -155,13 +155,15 @@ sheet is listed first. Either can be refed, and is then fed alone.
 
 A plain REFEED discards the sheet's decisions for good. With **`keep`**, the sheet keeps those that it
 had when it was last set aside, by ASIDE or by a STACK that diverted it. They're in the reply to its
-next FEED, and are then like any others, so another `keep` carries them on. `keep` is in lower case.
-Any other word after N, or anything after `keep`, is `bad_arguments`, which comes before `not_aside`.
+next FEED, unless that has a fault, and are then like any others, so another `keep` carries them on.
+`keep` is in lower case. Any other word after N, or anything after `keep`, is `bad_arguments`, which
+comes before `not_aside`.
 
 A kept decision, including `-` or `*`, stands only if its row has just the same bubbles, in the same
 columns, as when it was made. It doesn't matter how the form was written, what its other rows are, or
 which forms were in force meanwhile. If the sheet is read with other bubbles in that row, the decision
-is gone for good. All are dropped if the sheet now has a fault.
+is gone for good. A feed that ends in a fault shows no decisions, and loses none: the sheet is set aside
+with those that it came with.
 
 **VIEW** gives the cells that each bubble was judged from, upright, with `/` between lines, as in
 `A=98/79 B=00/45`. Rows count from 1.
@@ -206,9 +208,9 @@ that applies, and a refused SETTLE records none of its decisions:
   row that's named then has its decision, and the others keep theirs.
 - Each decision is parsed from its own word, and no row is named twice.
 - VIEW and SETTLE go by the form that the sheet was read with.
-- A new sheet has no decisions. One that's set aside keeps just those that it had in the path, and
-  nothing that's done to another sheet changes them. `REFEED N keep` keeps them, and `REFEED N`
-  discards them.
+- A new sheet has no decisions. One that was read is set aside with just those that it had in the path,
+  and one that had a fault with those that it came with. Nothing that's done to another sheet changes
+  them. `REFEED N keep` keeps them, and `REFEED N` discards them.
 - When a sheet is read again, a kept decision stands exactly if its row has the same bubbles, in the
   same columns, as when it was made. The sheet gets no others.
 

@@ -384,10 +384,10 @@ pub fn Machine.eject(edit self, id: SheetId, wanted: Tray, answers: List<Symbol>
     }
   }
 
-  // A sheet that's set aside keeps just the decisions that it had in the path, and no other gets
-  // them.
+  // A sheet that was read is set aside with just the decisions that it had in the path, and no
+  // other gets them.
   claim if succeeds and result is :aside and old @path is some(scan) {
-    scan.value.is_kept_in(@kept_for(id))
+    scan.reading is :unreadable(_) or scan.value.is_kept_in(@kept_for(id))
   }
 
   claim every other: SheetId {
@@ -404,7 +404,7 @@ pub fn Machine.eject(edit self, id: SheetId, wanted: Tray, answers: List<Symbol>
   @path = none
   if tray is :accepted {
     @sheets.remove(id)
-  } else {
+  } else if scan.reading is :rows(_, _) {  // After a fault, it keeps those that it came with.
     @sheets.at_to_edit(id).kept = scan.value.kept()
   }
 
