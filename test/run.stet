@@ -92,7 +92,9 @@ fn settle_largest_sheets(socket: net.Conn, first_id: Int) {
   check(socket, "ASIDE {first_id}", "OK sheet={first_id} tray=aside")
   check(socket, "REFEED {first_id} keep", "OK sheet={first_id}")
   check(socket, "FEED", "OK sheet={first_id} status=settled {reading}")
-  check(socket, "STACK {first_id}", "OK sheet={first_id} tray=accepted")
+  longest_list = List.filled(32_750, "Z").join(",")  // Nearly the longest line.
+  check(socket, "STACK {first_id} answers={longest_list}", "ERR answers_differ")
+  check(socket, "STACK {first_id} answers={answers}", "OK sheet={first_id} tray=accepted")
 
   id = first_id + 1
   cells = "14".repeat(31)
@@ -100,6 +102,17 @@ fn settle_largest_sheets(socket: net.Conn, first_id: Int) {
   check(socket, "LOAD {List.filled(256, "9{cells}0").join("/")}", "OK sheet={id}")
   _ = ask(socket, "FEED")
   check(socket, "VIEW {id} 1", "OK sheet={id} row=1 A={List.filled(256, cells).join("/")}")
+  check(socket, "ASIDE {id}", "OK sheet={id} tray=aside")
+}
+
+// The largest sheet has no pencil, and only its very last cell between the edges has any ink.
+fn feed_blank_sheet_with_ink(socket: net.Conn, id: Int) {
+  (marked, grain) = ("9{"1".repeat(63)}", "1".repeat(62))
+  check(socket, "FORM {largest_form()}", "OK")
+  above_last_row = "{marked}/{grain}11/".repeat(rows - 1)
+  check(socket, "LOAD {above_last_row}{marked}/{grain}21", "OK sheet={id}")
+  check(socket, "FEED", "OK sheet={id} status=blank_with_ink")
+  check(socket, "STACK {id}", "DIVERTED sheet={id} tray=aside")
 }
 
 fn main() {
@@ -115,5 +128,6 @@ fn main() {
   check(socket, "RESET", "OK")
   feed_spilled_sheets(socket, 20_003)
   settle_largest_sheets(socket, 20_005)
+  feed_blank_sheet_with_ink(socket, 20_007)
   built_server.stop(server)
 }
