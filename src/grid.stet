@@ -79,12 +79,7 @@ pub fn Grid.packed(self) -> Packed {
 
   var cells = List<Darkness>()
   cells.reserve(@lines.size * @width)
-  for y, line in @lines {
-    invariant cells.size == y * @width
-    invariant every done in 0..y { cells[done * @width..(done + 1) * @width] == @lines[done] }
-
-    cells.extend(line)
-  }
+  for line in @lines { cells.extend(line) }
 
   Packed { width: u8(@width), height: u16(@lines.size), cells, grid: proof_only(self) }
 }

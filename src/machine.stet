@@ -282,8 +282,8 @@ pub fn Machine.feed(edit self) -> Scan {
   form = @form else fail Refusal.no_form
   id = @hopper.get(@front) else fail Refusal.hopper_empty
   sheet = @sheets.at(id)
-  scan =
-    Scan(id, @stuck_to.get(id), form, Frozen.of(sheet.packed.value.unpacked())).resumed(sheet.kept)
+  grid = Frozen.of(sheet.packed.value.unpacked())
+  scan = Scan(id, @stuck_to.get(id), form, grid).resumed(sheet.kept)
   @hopper.remove(@front)
   if scan.dragged is not none { @hopper.remove(@front + 1) }
   @path = Frozen.of(scan)

@@ -1,6 +1,5 @@
 // The columns of one row's bubbles, in 16 bytes. Each kept decision has one, since a form can take
 // more memory than the largest sheet, and every sheet may have been read with a different one.
-import lemmas
 import ./form { is_row }
 import ./grid { Span }
 
@@ -21,12 +20,9 @@ pub fn Outline.new(bubbles: [Span]) -> Outline {
   claim result.traces(bubbles)
 
   var starts = u64(0), ends = u64(0)
-  proof zero_has_no_bits()
   for at, columns in bubbles {
     invariant Outline { starts, ends }.traces(bubbles[..at])
 
-    proof set_bit_if(starts, columns.start, true)
-    proof set_bit_if(ends, columns.end, true)
     starts |= u64(1) << columns.start
     ends |= u64(1) << columns.end
   }
@@ -38,13 +34,7 @@ pub fn Outline.matches(self, bubbles: [Span]) -> Bool {
   proved require is_row(bubbles)
   claim result == @traces(bubbles)
 
-  other = Outline(bubbles)
-  prove if @traces(bubbles) { self == other } by {
-    lemmas.same_bits_are_equal(@starts, other.starts)
-    lemmas.same_bits_are_equal(@ends, other.ends)
-  }
-
-  self == other
+  self == Outline(bubbles)
 }
 
 // No two rows of bubbles have the same outline.
@@ -66,5 +56,6 @@ proof fn same_places(mask: u64, one: [Size], other: [Size]) {
   prove every place in one { has_bit(mask, place) and other.has(place) }
   prove every place in other { has_bit(mask, place) and one.has(place) }
 
+  // Two rising lists with the same members are the same list.
   same_members_sorted(one, other, (a, b) => a < b)
 }

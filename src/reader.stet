@@ -110,7 +110,6 @@ pub fn read_sheet(form: Form, sheet: Grid) -> Reading {
     return :unreadable(:blank_with_ink)
   }
 
-  proof unused_either_way_up(sheet)
   :rows(orientation, rows)
 }
 
@@ -214,12 +213,6 @@ pub proof fn either_way_up(form: Form, sheet: Grid) {
 proof fn edges_swap(sheet: Grid) {
   claim has_ink(sheet.turned().left_edge()) == has_ink(sheet.right_edge())
   claim has_ink(sheet.turned().right_edge()) == has_ink(sheet.left_edge())
-}
-
-proof fn unused_either_way_up(sheet: Grid) {
-  claim if is_unused(sheet.turned()) { is_unused(sheet) }
-
-  two_turns_cancel(sheet)
 }
 
 proof fn two_turns_cancel(sheet: Grid) { claim sheet.turned().turned() == sheet }

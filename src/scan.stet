@@ -201,6 +201,7 @@ pub spec fn Scan.is_resumed_from(self, earlier: [Held?]) -> Bool {
 }
 
 // The same scan, with those of its sheet's kept decisions whose rows still have the same bubbles.
+// Each is also checked as SETTLE would, since nothing here shows that they're this sheet's.
 pub fn Scan.resumed(take self, earlier: Kept) -> Scan {
   proved require @verdicts.is_empty()
 
