@@ -264,7 +264,8 @@ that applies, and a refused SETTLE records none of its decisions:
 The tests include generated sheets, forms and damaged tracks, and plain models of stray ink, of an
 operator's decisions and of the paper path. The scripts in test/ run the built server with a full
 hopper of the largest sheets, and with too little memory for large sheets, for a mix of sizes, for a
-second pass or for kept decisions. One settles every row of a full hopper, with a new FORM for each feed.
+second pass or for kept decisions. One settles every row of a full hopper, with a new FORM for
+each feed.
 
 ## The code
 In src/, `grid` and `form` are the inputs. `timing`, `bubbles`, `stray` and `reader` read a sheet,

@@ -206,6 +206,7 @@ pub fn Scan.resumed(take self, earlier: Kept) -> Scan {
   proved require @verdicts.is_empty()
 
   claim result.is_resumed_from(earlier)
+  claim if holds_nothing(earlier) { result.verdicts.is_empty() }
   claim result.id == (old self).id
     and result.dragged == (old self).dragged
     and result.form == (old self).form
