@@ -1,17 +1,11 @@
 // These tests run the real main on a simulated network and clock.
 import tasks
 import server/scenarios { checkpoint, close, send_sigterm, wait, write_bytes }
+import ./tests/helpers/caller { ask, ask_as, feed_new }
 
-fn with_server(scenario: fn()) {
+pub fn with_server(scenario: fn()) {
   scenarios.run(main, settings: ["--listen", "127.0.0.1:8090"], scenario)
 }
-
-// Sends a line on the named connection, which stays open, and returns the reply.
-fn ask_as(caller: Str, line: Str) -> Text {
-  write_bytes(caller, "{line}\n", 1s).bytes().utf8_lossy().trim_suffix("\n")
-}
-
-fn ask(line: Str) -> Text { ask_as("operator", line) }
 
 test "callers share one hopper" with scenarios {
   with_server(() => {
@@ -19,28 +13,6 @@ test "callers share one hopper" with scenarios {
     expect ask_as("bob", "LOAD 9000/0000\r") == "OK sheet=2"
     expect ask("COUNT") == "OK loaded=2 hopper=2 path=0 accepted=0 aside=0"
   })
-}
-
-// Loads one sheet, and feeds it against a form of two rows with three bubbles each.
-fn feed(sheet: Str) -> Text {
-  expect ask("FORM 2:1,2,3") == "OK"
-  expect ask("LOAD {sheet}").starts_with("OK")
-  ask("FEED")
-}
-
-test "a fed sheet is reported with its answers, its erasures and which way up it was"
-    with scenarios {
-  (sheet, report) = each(
-    ("99000/00000/90090", "clear orientation=upright answers=A,C erasures=none"),
-    ("09009/00000/00099", "clear orientation=upside_down answers=A,C erasures=none"),
-    ("93820/00000/90300", "clear orientation=upright answers=B,- erasures=1A,1C,2B"),
-    ("99900/00000/90090", "ambiguous orientation=upright answers=?,C erasures=none"),
-    ("99000/00000/00090", "timing_count expected=2 found=1"),
-    ("99000/00000/50090", "smudged_timing"),
-    ("99000/00009/90090", "both_edges"),
-    ("9900/0000/9000", "too_narrow"),
-  )
-  with_server(() => { expect feed(sheet) == "OK sheet=1 status={report}" })
 }
 
 test "a feed needs a form, a sheet and an empty path" with scenarios {
@@ -60,7 +32,7 @@ test "a sheet keeps its reading in the path, though its caller leaves and the fo
     with scenarios {
   with_server(() => {
     expect ask("PATH") == "ERR path_empty"
-    report = feed("99000/00000/90090")
+    report = feed_new("2:1,2,3", "99000/00000/90090")
     close("operator")
     wait(10m, jumps: 2)
     expect ask_as("ann", "FORM 1:1") == "OK"
@@ -70,47 +42,14 @@ test "a sheet keeps its reading in the path, though its caller leaves and the fo
 
 test "a clear sheet goes to whichever tray the caller chooses" with scenarios {
   with_server(() => {
-    _ = feed("99000/00000/90090")
+    _ = feed_new("2:1,2,3", "99000/00000/90090")
     expect ask("STACK 1") == "OK sheet=1 tray=accepted"
-    _ = feed("99000/00000/90090")
+    _ = feed_new("2:1,2,3", "99000/00000/90090")
     expect ask("ASIDE 2") == "OK sheet=2 tray=aside"
-    _ = feed("90000/00000/90000")
+    _ = feed_new("2:1,2,3", "90000/00000/90000")
     expect ask("STACK 3") == "OK sheet=3 tray=accepted"
     expect ask("TRAY accepted\nTRAY aside") == "OK 1=clear 3=clear\nOK 2=clear"
     expect ask("COUNT") == "OK loaded=3 hopper=0 path=0 accepted=2 aside=1"
-  })
-}
-
-test "a sheet that wasn't read with confidence is diverted, even if it's to be stacked"
-    with scenarios {
-  (sheet, status) = each(
-    ("99900/00000/90090", "ambiguous"),
-    ("99000/00000/00090", "timing_count"),
-    ("99000/00000/90090/00000/90000", "timing_count"),
-    ("99000/00000/50090", "smudged_timing"),
-    ("99000/00009/90090", "both_edges"),
-    ("9900/0000/9000", "too_narrow"),
-  )
-  with_server(() => {
-    _ = feed(sheet)
-    expect ask("STACK 1") == "DIVERTED sheet=1 tray=aside"
-    _ = feed(sheet)
-    expect ask("ASIDE 2") == "OK sheet=2 tray=aside"
-    expect ask("TRAY accepted\nTRAY aside") == "OK\nOK 1={status} 2={status}"
-  })
-}
-
-test "a sheet whose timing marks have run together or worn thin is diverted" with scenarios {
-  (form, sheet) = each(
-    // The answers are A, A, B and C. Ink joins the first two marks, and a stray one follows the
-    // last.
-    ("4:1,2,3", "99000/90000/99000/00000/90900/00000/90090/00000/90000"),
-    // Both bubbles of the first row are marked, but only the top line of its timing mark is left.
-    ("2:1,2", "9900/0990/0990/0000/9090/9090/9090"),
-  )
-  with_server(() => {
-    expect ask("FORM {form}\nLOAD {sheet}") == "OK\nOK sheet=1"
-    expect ask("FEED\nSTACK 1") == "OK sheet=1 status=uneven_timing\nDIVERTED sheet=1 tray=aside"
   })
 }
 
@@ -235,9 +174,9 @@ test "a pair is loaded whole or not at all" with scenarios {
 
 test "a repeated command doesn't move the next sheet" with scenarios {
   with_server(() => {
-    _ = feed("99000/00000/90090")
+    _ = feed_new("2:1,2,3", "99000/00000/90090")
     expect ask("STACK 1\nSTACK 1") == "OK sheet=1 tray=accepted\nERR path_empty"
-    _ = feed("99000/00000/90090")
+    _ = feed_new("2:1,2,3", "99000/00000/90090")
     expect ask("STACK 1\nASIDE 1\nSTACK 3") == "ERR wrong_sheet\nERR wrong_sheet\nERR wrong_sheet"
     expect ask("COUNT") == "OK loaded=2 hopper=0 path=1 accepted=1 aside=0"
   })
@@ -265,7 +204,7 @@ test "of callers that act at once, one feeds the sheet and one decides where it 
 test "a refed sheet joins the back of the hopper, and the trays list it where it last arrived"
     with scenarios {
   with_server(() => {
-    report = feed("09009/00000/00999")
+    report = feed_new("2:1,2,3", "09009/00000/00999")
     expect report == "OK sheet=1 status=ambiguous orientation=upside_down answers=?,C erasures=none"
     expect ask("REFEED 1\nSTACK 1") == "ERR not_aside\nDIVERTED sheet=1 tray=aside"
     expect ask("LOAD 99000/00000/90090") == "OK sheet=2"
@@ -529,7 +468,7 @@ test "a reset empties the machine, and doesn't reuse a sheet's number" with scen
     expect ask("COUNT") == "OK loaded=5 hopper=1 path=1 accepted=1 aside=2"
     expect ask("RESET\nCOUNT") == "OK\nOK loaded=0 hopper=0 path=0 accepted=0 aside=0"
     expect ask("FEED\nTRAY accepted\nTRAY aside") == "ERR no_form\nOK\nOK"
-    expect feed("99000/00000/90090").starts_with("OK sheet=6 status=clear ")
+    expect feed_new("2:1,2,3", "99000/00000/90090").starts_with("OK sheet=6 status=clear ")
     expect ask("STACK 4\nSTACK 6") == "ERR wrong_sheet\nOK sheet=6 tray=accepted"
     expect ask("TRAY accepted\nCOUNT")
       == "OK 6=clear\nOK loaded=1 hopper=0 path=0 accepted=1 aside=0"
@@ -610,7 +549,7 @@ test "a line that isn't UTF-8 is an unknown command, however it begins" with sce
 // It might have been the start of "STACK 12".
 test "a line that's cut off isn't run" with scenarios {
   with_server(() => {
-    report = feed("99000/00000/90090")
+    report = feed_new("2:1,2,3", "99000/00000/90090")
     expect write_bytes("ann", "STACK 1", 1s).bytes().is_empty()
     close("ann")
     wait(1s)

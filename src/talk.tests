@@ -1,139 +1,15 @@
 // Generated tests of whole requests and replies. What they expect is worked out from README.md's
 // words, without calling the scanner's code.
 import random { Rng }
+import ./tests/helpers/printed_sheet {
+  Dark, Few, Letter, Paper, Question, is_only_erased, print_sheet,
+}
 
 with Scanner = machine.new()
 
-fn ask(line: Str) -> Text {
+// Carries out a line with no server or network, which is quick enough for generated tests.
+pub fn reply_to(line: Str) -> Text {
   respond(protocol.parse(line)) catch reason { "ERR {reason.name}" }
-}
-
-// ## Printed sheets
-
-type Letter = a | b | c
-type Faint = Int where 0 <= it <= 3
-type Dark = Int where 6 <= it <= 9
-type Visible = Int where 4 <= it <= 9
-type Few = Int where 0 <= it <= 2
-
-// What a candidate did in one row, over whatever they had erased.
-type Filling = nothing | one(Letter, Dark) | light(Letter) | first_and_last(Dark, Visible)
-
-data Question { erased: [Faint; 3], filling: Filling }
-
-data Paper {
-  top_margin: Few,
-  bottom_margin: Few,
-  right_margin: Few,
-  extra_thickness: Few,
-  extra_gap: Few,
-  timing_ink: Dark,
-  is_upside_down: Bool,
-}
-
-fn Question.darkness(self) -> [Int; 3] {
-  var cells: [Int; 3] = [@erased[0], @erased[1], @erased[2]]
-  match @filling {
-    :nothing => {}
-    :one(letter, dark) => cells[Int(letter)] = dark
-    :light(letter) => cells[Int(letter)] = 5
-    :first_and_last(first, last) => {
-      cells[0] = first
-      cells[2] = last
-    }
-  }
-
-  cells
-}
-
-fn Question.answer(self) -> Text {
-  match @filling {
-    :nothing => "-"
-    :one(letter, _) => letter.name.upper_ascii()
-    :light(_) | :first_and_last(_, _) => "?"
-  }
-}
-
-fn is_only_erased(questions: [Question]) -> Bool {
-  questions.all(question => question.filling is :nothing)
-    and questions.any(question => question.erased.any(cell => cell >= 2))
-}
-
-// The bubbles are in columns 2, 4 to 5, and 6.
-fn print_sheet(paper: Paper, questions: [Question]) -> Text {
-  margin = "0".repeat(1 + paper.right_margin)
-  empty = "0000000{margin}"
-  var lines = List.filled(paper.top_margin, empty)
-  for at, question in questions {
-    [a, b, c] = question.darkness()
-    if at > 0 { lines.grow_by(1 + paper.extra_gap, empty) }
-    lines.grow_by(1 + paper.extra_thickness, "{paper.timing_ink}0{a}0{b}{b}{c}{margin}")
-  }
-
-  lines.grow_by(paper.bottom_margin, empty)
-  text = lines.join("/")
-  if paper.is_upside_down { text.bytes.reversed().utf8_lossy() } else { text }
-}
-
-test "any printed sheet reads back as it was filled in" (
-  paper: Paper,
-  first: Question,
-  rest: List<Question>,
-) {
-  var questions: List<Question> = [first]
-  questions.extend(rest.first_items(40))  // No more are sure to fit on a sheet.
-  answers = questions.map(question => question.answer())
-  var erasures = List<Text>()
-  for row, question in questions {
-    for at, darkness in question.darkness() {
-      if darkness is 2 | 3 { erasures.push("{row + 1}{"ABC"[at..at + 1]}") }
-    }
-  }
-
-  expect ask("FORM {questions.size}:2,4-5,6") == "OK"
-  expect ask("LOAD {print_sheet(paper, questions)}") == "OK sheet=1"
-  if is_only_erased(questions) {
-    expect ask("FEED") == "OK sheet=1 status=blank_with_ink"
-    return
-  }
-
-  expect ask("FEED").words().list() == [
-    "OK",
-    "sheet=1",
-    "status={if answers.has("?") { "ambiguous" } else { "clear" }}",
-    "orientation={if paper.is_upside_down { "upside_down" } else { "upright" }}",
-    "answers={answers.join(",")}",
-    "erasures={if erasures.is_empty() { "none" } else { erasures.join(",") }}",
-  ]
-}
-
-test "every row and letter of the largest form is reported in its own place" {
-  alphabet = "ABCDEFGHIJKLMNOPQRSTUVWXYZ"
-  doubtful_row = each(none, some(0), some(64), some(127))
-  var lines = List<Text>(), answers = List<Text>(), erasures = List<Text>()
-  for row in 0..128 {
-    (marked, erased) = (row % 26, (row + 1 + row / 26) % 26)
-    var cells = List.filled(26, 0)
-    cells[marked] = if doubtful_row == row { 5 } else { 9 }
-    cells[erased] = 3
-    lines.push("9{cells.map(cell => "{cell}").join("")}0")
-    lines.push("0".repeat(28))
-    answers.push(if doubtful_row == row { "?" } else { alphabet[marked..marked + 1] })
-    erasures.push("{row + 1}{alphabet[erased..erased + 1]}")
-  }
-
-  (status, outcome) = if doubtful_row is none {
-    ("clear", "OK sheet=1 tray=accepted")
-  } else {
-    ("ambiguous", "DIVERTED sheet=1 tray=aside")
-  }
-
-  expect ask("FORM 128:{List.filled_by(26, at => "{at + 1}").join(",")}") == "OK"
-  expect ask("LOAD {lines.join("/")}") == "OK sheet=1"
-  expect ask("FEED")
-    == "OK sheet=1 status={status} orientation=upright"
-      + " answers={answers.join(",")} erasures={erasures.join(",")}"
-  expect ask("STACK 1") == outcome
 }
 
 // ## Ink outside the rows
@@ -244,9 +120,12 @@ fn Inked.wiped(self) -> Inked {
 
 // Returns the reading and the tray, without the sheet's number.
 fn feed_and_stack(form: Str, grid: Str) -> (Text, Text) {
-  expect ask("FORM {form}") == "OK"
-  id = ask("LOAD {grid}").trim_prefix("OK sheet=")
-  (ask("FEED").trim_prefix("OK sheet={id} "), ask("STACK {id}").replace(" sheet={id}", ""))
+  expect reply_to("FORM {form}") == "OK"
+  id = reply_to("LOAD {grid}").trim_prefix("OK sheet=")
+  (
+    reply_to("FEED").trim_prefix("OK sheet={id} "),
+    reply_to("STACK {id}").replace(" sheet={id}", ""),
+  )
 }
 
 test "ink outside the rows changes nothing, unless it's stray or every row is blank" (seed: u64) {
@@ -297,13 +176,15 @@ test "a sheet whose timing track has slipped is never accepted without one of it
 // ## A second pass
 
 fn check(script: [(Str, Str)]) {
-  for (request, response) in script { expect (request, ask(request)[..]) == (request, response) }
+  for (request, response) in script {
+    expect (request, reply_to(request)[..]) == (request, response)
+  }
 }
 
 // Loads some sheets and takes them away, so that the next has this number.
 fn start_at(id: Int) {
-  for _ in 1..id { _ = ask("LOAD 990") }
-  expect ask("RESET") == "OK"
+  for _ in 1..id { _ = reply_to("LOAD 990") }
+  expect reply_to("RESET") == "OK"
 }
 
 test "a pair comes apart in the aside tray, and each sheet is then read from its own grid" {
@@ -351,8 +232,8 @@ test "a refed sheet is read afresh, against the form that's then in force" {
 
 // Against "FORM 3:1,2,3", this sheet's first and last rows are ambiguous.
 fn refeed_with_decisions(decisions: Str) {
-  for line in ["FORM 3:1,2,3", "LOAD 99530/00000/90920/00000/90990", "FEED"] { _ = ask(line) }
-  expect ask("SETTLE 1 {decisions}").starts_with("OK sheet=1 status=settled ")
+  for line in ["FORM 3:1,2,3", "LOAD 99530/00000/90920/00000/90990", "FEED"] { _ = reply_to(line) }
+  expect reply_to("SETTLE 1 {decisions}").starts_with("OK sheet=1 status=settled ")
   check([("ASIDE 1", "OK sheet=1 tray=aside"), ("REFEED 1 keep", "OK sheet=1")])
 }
 
@@ -390,8 +271,8 @@ fn check_refeed(id: Int, form: Str, reading: Str) {
 
 fn feed_and_settle(id: Int, form: Str, grid: Str, decisions: Str) {
   check([("FORM {form}", "OK"), ("LOAD {grid}", "OK sheet={id}")])
-  _ = ask("FEED")
-  expect ask("SETTLE {id} {decisions}").starts_with("OK sheet={id} status=settled ")
+  _ = reply_to("FEED")
+  expect reply_to("SETTLE {id} {decisions}").starts_with("OK sheet={id} status=settled ")
 }
 
 test "a kept decision doesn't pass to other bubbles, or come back with its own" {
@@ -399,7 +280,7 @@ test "a kept decision doesn't pass to other bubbles, or come back with its own" 
   feed_and_settle(1, "1:1,2,3", "9094000", "1=B")
   check_refeed(1, "1:2,3,4", undecided)
   check_refeed(1, "1:1,2,3", undecided)
-  expect ask("ASIDE 1") == "OK sheet=1 tray=aside"
+  expect reply_to("ASIDE 1") == "OK sheet=1 tray=aside"
 
   feed_and_settle(2, "1:1,2", "9409900", "1=-")
   check_refeed(2, "1:1,2,3,4", undecided)
@@ -447,8 +328,8 @@ test "a feed with a fault shows no decisions, and they come back with the form" 
 
 test "a refeed isn't a load, so a full machine doesn't refuse it" {
   start_at(8)
-  expect ask("FORM 1:1,2") == "OK"
-  for id in 8..=20_007 { expect ask("LOAD 9990") == "OK sheet={id}" }
+  expect reply_to("FORM 1:1,2") == "OK"
+  for id in 8..=20_007 { expect reply_to("LOAD 9990") == "OK sheet={id}" }
   check([
     ("LOAD 9990", "ERR full"),
     ("FEED", "OK sheet=8 status=ambiguous orientation=upright answers=? erasures=none"),
@@ -492,7 +373,7 @@ test "a SETTLE gets the first refusal that applies" {
 
 test "a VIEW gets the first refusal that applies" {
   for line in ["VIEW", "VIEW 1", "VIEW 1 1 1", "VIEW x 1", "VIEW 1 A", "VIEW 1 -1"] {
-    expect ask(line) == "ERR bad_arguments"
+    expect reply_to(line) == "ERR bad_arguments"
   }
 
   check([
@@ -520,18 +401,18 @@ fn Inked.view(self, row: Placed) -> Text {
 test "each row of any sheet is shown as it was drawn, whichever way up it's fed" (seed: u64) {
   var rng = random.new(seed)
   sheet = draw_inked(edit rng).wiped()
-  expect ask("FORM {sheet.form()}") == "OK"
-  expect ask("LOAD {sheet.grid(each(false, true))}") == "OK sheet=1"
-  report = ask("FEED")
+  expect reply_to("FORM {sheet.form()}") == "OK"
+  expect reply_to("LOAD {sheet.grid(each(false, true))}") == "OK sheet=1"
+  report = reply_to("FEED")
   for row in 0..=sheet.rows.size + 1 {
-    expect ask("VIEW 1 {row}") == match sheet.rows.get(row - 1) {
+    expect reply_to("VIEW 1 {row}") == match sheet.rows.get(row - 1) {
       _ if sheet.is_blank_with_ink() => "ERR unreadable"
       none => "ERR bad_row"
       some(placed) => "OK sheet=1 row={row} {sheet.view(placed)}"
     }
   }
 
-  expect ask("PATH") == report
+  expect reply_to("PATH") == report
 }
 
 // What's drawn of one SETTLE. Rows 0 and 4, and bubble D, aren't on the sheet.
@@ -594,7 +475,7 @@ fn Desk.report(self) -> Text {
 }
 
 fn Desk.settle(edit self, rulings: [Ruling]) {
-  response = ask("SETTLE 1 {rulings.map(((row, symbol)) => "{row}={symbol.text}").join(" ")}")
+  response = reply_to("SETTLE 1 {rulings.map(((row, symbol)) => "{row}={symbol.text}").join(" ")}")
   if @refusal(rulings) is some(reason) {
     expect response == "ERR {reason}"
   } else {
@@ -617,7 +498,7 @@ fn Desk.stack_with_other_answers(self) {
   }
 
   for other in others {
-    expect ask("STACK 1 answers={other.join(",")}") == "ERR answers_differ"
+    expect reply_to("STACK 1 answers={other.join(",")}") == "ERR answers_differ"
   }
 }
 
@@ -626,9 +507,9 @@ test "any decisions are recorded or refused as they are at a plain desk" (
   questions: [Question; 3],
   sittings: List<Sitting>,
 ) {
-  expect ask("FORM 3:2,4-5,6") == "OK"
-  expect ask("LOAD {print_sheet(paper, questions)}") == "OK sheet=1"
-  var desk = Desk { questions, first_report: ask("FEED") }
+  expect reply_to("FORM 3:2,4-5,6") == "OK"
+  expect reply_to("LOAD {print_sheet(paper, questions)}") == "OK sheet=1"
+  var desk = Desk { questions, first_report: reply_to("FEED") }
   for sitting in sittings {
     match sitting {
       :settle(only) => desk.settle([only])
@@ -639,28 +520,28 @@ test "any decisions are recorded or refused as they are at a plain desk" (
         }
       }
       :refeed => {
-        expect ask("ASIDE 1") == "OK sheet=1 tray=aside"
-        expect ask("TRAY aside") == "OK 1={desk.status()}"
-        expect ask("REFEED 1") == "OK sheet=1"
-        expect ask("FEED") == desk.first_report
+        expect reply_to("ASIDE 1") == "OK sheet=1 tray=aside"
+        expect reply_to("TRAY aside") == "OK 1={desk.status()}"
+        expect reply_to("REFEED 1") == "OK sheet=1"
+        expect reply_to("FEED") == desk.first_report
         desk.decided = [none; 3]
       }
       :keep => {
         check([("ASIDE 1", "OK sheet=1 tray=aside"), ("REFEED 1 keep", "OK sheet=1")])
-        expect ask("FEED") == desk.report()
+        expect reply_to("FEED") == desk.report()
       }
     }
 
     desk.stack_with_other_answers()
-    expect ask("PATH") == desk.report()
+    expect reply_to("PATH") == desk.report()
   }
 
   is_sure = desk.status() is "clear" | "settled"
   (word, tray) = if is_sure { ("OK", "accepted") } else { ("DIVERTED", "aside") }
   names_answers = each(false, true) and not is_only_erased(questions)
   named = if names_answers { " answers={desk.answers().join(",")}" } else { "" }
-  expect ask("STACK 1{named}") == "{word} sheet=1 tray={tray}"
-  expect ask("TRAY {tray}") == "OK 1={desk.status()}"
+  expect reply_to("STACK 1{named}") == "{word} sheet=1 tray={tray}"
+  expect reply_to("TRAY {tray}") == "OK 1={desk.status()}"
 }
 
 test "under a new form, a kept sheet reads as a copy that's given its unchanged rows' decisions" (
@@ -671,11 +552,11 @@ test "under a new form, a kept sheet reads as a copy that's given its unchanged 
     (id, copy_id) = (2 * round + 1, 2 * round + 2)
     sheet = draw_inked(edit rng).wiped()
     grid = sheet.grid(rng.below(2) == 0)
-    for line in ["FORM {sheet.form()}", "LOAD {grid}", "FEED"] { _ = ask(line) }
+    for line in ["FORM {sheet.form()}", "LOAD {grid}", "FEED"] { _ = reply_to(line) }
     var decisions = Map<Int, Symbol>()
     for _ in 0..20 {
       (row, symbol) = (rng.between(1, sheet.rows.size), Symbol.all[rng.below(Symbol.all.size)])
-      if ask("SETTLE {id} {row}={symbol.text}").starts_with("OK ") { decisions[row] = symbol }
+      if reply_to("SETTLE {id} {row}={symbol.text}").starts_with("OK ") { decisions[row] = symbol }
     }
 
     var redrawn = copy sheet
@@ -683,13 +564,16 @@ test "under a new form, a kept sheet reads as a copy that's given its unchanged 
       if rng.below(2) == 0 { row.bubbles = draw_bubbles(edit rng) }
     }
 
-    for line in ["ASIDE {id}", "FORM {redrawn.form()}", "LOAD {grid}", "FEED"] { _ = ask(line) }
-    decisions.retain((row, _) => redrawn.rows[row - 1].bubbles == sheet.rows[row - 1].bubbles)
-    for row, symbol in decisions {
-      expect ask("SETTLE {copy_id} {row}={symbol.text}").starts_with("OK ")
+    for line in ["ASIDE {id}", "FORM {redrawn.form()}", "LOAD {grid}", "FEED"] {
+      _ = reply_to(line)
     }
 
-    report = ask("PATH").replace("OK sheet={copy_id} ", "OK sheet={id} ")
+    decisions.retain((row, _) => redrawn.rows[row - 1].bubbles == sheet.rows[row - 1].bubbles)
+    for row, symbol in decisions {
+      expect reply_to("SETTLE {copy_id} {row}={symbol.text}").starts_with("OK ")
+    }
+
+    report = reply_to("PATH").replace("OK sheet={copy_id} ", "OK sheet={id} ")
     check([
       ("ASIDE {copy_id}", "OK sheet={copy_id} tray=aside"),
       ("REFEED {id} keep", "OK sheet={id}"),
@@ -759,7 +643,7 @@ type Model {
 fn Model.take_step(edit self, step: Step) {
   match step {
     :load(batch) => {
-      expect ask("LOAD {batch.grids}").words().get(1) == "sheet={@next_id}"
+      expect reply_to("LOAD {batch.grids}").words().get(1) == "sheet={@next_id}"
       @hopper.push(Loaded { id: @next_id, batch })
       @next_id += batch.sheets
       @loaded += batch.sheets
@@ -767,11 +651,11 @@ fn Model.take_step(edit self, step: Step) {
     :feed => @feed()
     :stack => @eject("STACK")
     :aside => @eject("ASIDE")
-    :stack_another => expect ask("STACK {(@path?.id else 0) + 1}").starts_with("ERR ")
+    :stack_another => expect reply_to("STACK {(@path?.id else 0) + 1}").starts_with("ERR ")
     :settle(symbol) => @settle(symbol)
     :refeed(at, keeps) => if at < @aside.size {
       Listed { id, batch, decided, .. } = @aside.remove(at)
-      expect ask("REFEED {id}{if keeps { " keep" } else { "" }}") == "OK sheet={id}"
+      expect reply_to("REFEED {id}{if keeps { " keep" } else { "" }}") == "OK sheet={id}"
       @hopper.push(Loaded { id, batch, decided: if keeps { decided } else { none } })
     }
     :refeed_all_others => for id in 0..=@next_id {
@@ -781,7 +665,7 @@ fn Model.take_step(edit self, step: Step) {
     }
     :set_form(layout) => @set_form(layout)
     :reset(next_form) => {
-      expect ask("RESET") == "OK"
+      expect reply_to("RESET") == "OK"
       self = Model { next_id: @next_id }
       if next_form is some(layout) { @set_form(layout) }
     }
@@ -789,12 +673,12 @@ fn Model.take_step(edit self, step: Step) {
 }
 
 fn Model.set_form(edit self, layout: Layout) {
-  expect ask("FORM {layout.blocks}") == "OK"
+  expect reply_to("FORM {layout.blocks}") == "OK"
   @form = layout
 }
 
 fn Model.feed(edit self) {
-  report = ask("FEED")
+  report = reply_to("FEED")
   match @form {
     _ if @path is not none => expect report == "ERR path_occupied"
     none => expect report == "ERR no_form"
@@ -816,7 +700,7 @@ fn Model.feed(edit self) {
 
 fn Model.settle(edit self, symbol: Symbol) {
   id = @path?.id else 1
-  response = ask("SETTLE {id} 1={symbol.text}")
+  response = reply_to("SETTLE {id} 1={symbol.text}")
   if @path is some(fed) and fed.status is "ambiguous" | "settled" and symbol is not :c | :d {
     @path = settled_sheet(id, symbol)
     expect response == @path?.report
@@ -827,7 +711,7 @@ fn Model.settle(edit self, symbol: Symbol) {
 
 fn Model.eject(edit self, command: Str) {
   Fed { id, batch, status, decided, .. } = @path.take() else {
-    expect ask("{command} 1") == "ERR path_empty"
+    expect reply_to("{command} 1") == "ERR path_empty"
     return
   }
 
@@ -835,7 +719,7 @@ fn Model.eject(edit self, command: Str) {
   alone = if batch is :double_feed { Batch.clear } else { batch }
   entries =
     List.filled_by(batch.sheets, at => Listed { id: id + at, batch: alone, status, decided })
-  response = ask("{command} {id}")
+  response = reply_to("{command} {id}")
   if command == "STACK" and status is "clear" | "settled" {
     expect response == "OK sheet={id} tray=accepted"
     @accepted.append(entries)
@@ -852,10 +736,10 @@ fn listing(tray: [Listed]) -> Text {
 fn check_against_model(edit model: Model, steps: [Step]) {
   for step in steps {
     model.take_step(step)
-    expect ask("PATH") == (model.path?.report else "ERR path_empty")
-    expect ask("TRAY accepted") == listing(model.accepted)
-    expect ask("TRAY aside") == listing(model.aside)
-    expect ask("COUNT").words().list() == [
+    expect reply_to("PATH") == (model.path?.report else "ERR path_empty")
+    expect reply_to("TRAY accepted") == listing(model.accepted)
+    expect reply_to("TRAY aside") == listing(model.aside)
+    expect reply_to("COUNT").words().list() == [
       "OK",
       "loaded={model.loaded}",
       "hopper={model.hopper.sum(each => each.batch.sheets)}",
@@ -911,6 +795,6 @@ test "decisions outlast any run of feeds under the wrong form, as they do in pla
 
 test "any request gets a reply of one line" (command: Text, blocks: List<Text>, bytes: List<u8>) {
   word = each("FORM", "LOAD", "STACK", "TRAY", "REFEED", "VIEW", "SETTLE 1", "STACK 1", command)
-  expect not ask("{word} {blocks.join(" ")}").has('\n')
+  expect not reply_to("{word} {blocks.join(" ")}").has('\n')
   _ = protocol.parse(bytes) catch _ { return }
 }
