@@ -53,95 +53,6 @@ test "a clear sheet goes to whichever tray the caller chooses" with scenarios {
   })
 }
 
-test "a sheet whose pencil marks lie outside its rows is diverted" with scenarios {
-  (form, sheet, line) = each(
-    // The answers are A, B and C. The first timing mark is lost, and there's a speck at the foot.
-    ("3:1,2,3", "09000/00000/90900/00000/90090/00000/90000", 0),
-    // The same sheet, upside down.
-    ("3:1,2,3", "00009/00000/09009/00000/00909/00000/00090", 0),
-    // Both bubbles of the first row have ink, but its timing mark has lost a line.
-    ("2:1,2", "9900/0990/0000/9090/9090", 1),
-    // The timing marks are printed one line too high.
-    ("2:1,2", "9000/0900/0000/9000/0090", 1),
-  )
-  with_server(() => {
-    expect ask("FORM {form}\nLOAD {sheet}") == "OK\nOK sheet=1"
-    expect ask("FEED") == "OK sheet=1 status=stray_ink line={line}"
-    expect ask("PATH") == "OK sheet=1 status=stray_ink line={line}"
-    expect ask("STACK 1") == "DIVERTED sheet=1 tray=aside"
-    expect ask("TRAY accepted\nTRAY aside") == "OK\nOK 1=stray_ink"
-  })
-}
-
-test "a spill of one line, fainter ink and ink in other columns don't divert a sheet"
-    with scenarios {
-  (form, sheet, answers) = each(
-    ("2:1,2", "0900/9900/0900/0000/9090/0090", "A,B"),
-    // Columns 1 and 2 of line 2 average 5.5, and column 3 is in no bubble.
-    ("2:1-2,4-5", "9990000/0000000/0929000/0000000/9000990", "A,B"),
-    // Neither row beside line 1 has a bubble in column 3.
-    ("1:1 1:2 1:3", "99000/00090/90000/00000/90090", "A,-,A"),
-  )
-  with_server(() => {
-    expect ask("FORM {form}\nLOAD {sheet}") == "OK\nOK sheet=1"
-    expect ask("FEED")
-      == "OK sheet=1 status=clear orientation=upright answers={answers} erasures=none"
-    expect ask("STACK 1") == "OK sheet=1 tray=accepted"
-  })
-}
-
-test "dark ink beside a row is stray unless it's one line from a mark or a doubtful bubble"
-    with scenarios {
-  (form, sheet, report) = each(
-    ("2:1,2", "9900/0900/0900/0000/9090", "stray_ink line=2"),
-    ("2:1,2", "9300/0900/0000/9090", "stray_ink line=1"),
-    ("2:1,2", "9500/0900/0000/9090", "ambiguous orientation=upright answers=?,B erasures=none"),
-    ("2:1-2,4-5", "9990000/0000000/0930000/0000000/9000990", "stray_ink line=2"),
-    ("1:1 1:2 1:3", "99000/00900/90000/00000/90090", "stray_ink line=1"),
-  )
-  with_server(() => {
-    expect ask("FORM {form}\nLOAD {sheet}") == "OK\nOK sheet=1"
-    expect ask("FEED\nSTACK 1") == "OK sheet=1 status={report}\nDIVERTED sheet=1 tray=aside"
-  })
-}
-
-test "a sheet that has ink, and would be read as wholly blank, is diverted" with scenarios {
-  (form, sheet) = each(
-    // Pale pencil, and the same sheet upside down.
-    ("2:1,2", "9300/0000/9030"),
-    ("2:1,2", "0309/0000/0039"),
-    // A speck between the rows.
-    ("2:1,2", "9000/0020/9000"),
-    // The timing marks are a line too high, and the pencil is light.
-    ("2:1,2", "9000/0500/0000/9000/0050"),
-    // It's printed a column too far right.
-    ("2:2,4", "9009000/0000000/9000090"),
-  )
-  with_server(() => {
-    expect ask("FORM {form}\nLOAD {sheet}") == "OK\nOK sheet=1"
-    expect ask("FEED") == "OK sheet=1 status=blank_with_ink"
-    expect ask("PATH") == "OK sheet=1 status=blank_with_ink"
-    expect ask("VIEW 1 1\nSETTLE 1 1=-") == "ERR unreadable\nERR unreadable"
-    expect ask("STACK 1\nTRAY aside") == "DIVERTED sheet=1 tray=aside\nOK 1=blank_with_ink"
-  })
-}
-
-test "an unused sheet, or one with a row that isn't blank, isn't blank with ink" with scenarios {
-  with_server(() => {
-    _ = ask("FORM 2:1,2\nLOAD 9100/3113/9010\nLOAD 9300/0000/9090")
-    _ = ask("LOAD 9300/0900/9030\nLOAD 9500/0000/9000")
-    expect ask("FEED") == "OK sheet=1 status=clear orientation=upright answers=-,- erasures=none"
-    expect ask("STACK 1") == "OK sheet=1 tray=accepted"
-    feed_and_set_aside(2, "OK sheet=2 status=clear orientation=upright answers=-,B erasures=1A")
-    feed_and_set_aside(3, "OK sheet=3 status=stray_ink line=1")
-    expect ask("FEED")
-      == "OK sheet=4 status=ambiguous orientation=upright answers=?,- erasures=none"
-    expect ask("SETTLE 4 1=-")
-      == "OK sheet=4 status=settled orientation=upright answers=-,- erasures=none settled=1"
-    expect ask("STACK 4") == "OK sheet=4 tray=accepted"
-  })
-}
-
 test "sheets that are stuck together are fed together, and both are diverted" with scenarios {
   with_server(() => {
     expect ask("FORM 1:1\nLOAD 990 990\nLOAD 990") == "OK\nOK sheet=1 with=2\nOK sheet=3"

@@ -1,176 +1,14 @@
 // Generated tests of whole requests and replies. What they expect is worked out from README.md's
 // words, without calling the scanner's code.
-import random { Rng }
-import ./tests/helpers/printed_sheet {
-  Dark, Few, Letter, Paper, Question, is_only_erased, print_sheet,
-}
+import random
+import ./tests/helpers/inked_sheet { draw_bubbles, draw_inked }
+import ./tests/helpers/printed_sheet { Few, Paper, Question, is_only_erased, print_sheet }
 
 with Scanner = machine.new()
 
 // Carries out a line with no server or network, which is quick enough for generated tests.
 pub fn reply_to(line: Str) -> Text {
   respond(protocol.parse(line)) catch reason { "ERR {reason.name}" }
-}
-
-// ## Ink outside the rows
-
-// A row's first and last line, and the first and last column of each of its bubbles.
-data Placed { top: Int, bottom: Int, bubbles: List<(Int, Int)> }
-
-// The cells are upright, and have a sound timing track.
-data Inked { rows: List<Placed>, cells: List<List<Int>> }
-
-const inked_width = 9
-
-// Each row has bubbles of its own, which may share some columns with its neighbor's.
-fn draw_bubbles(edit rng: Rng) -> List<(Int, Int)> {
-  var bubbles = List<(Int, Int)>(), first = rng.between(1, 3)
-  while first < inked_width - 1 {
-    last = min(first + rng.below(3), inked_width - 2)
-    bubbles.push((first, last))
-    first = last + rng.between(1, 3)
-  }
-
-  bubbles
-}
-
-fn draw_inked(edit rng: Rng) -> Inked {
-  (thickness, gap) = (rng.between(1, 2), rng.between(1, 4))
-  var rows = List<Placed>(), top = rng.below(4)
-  for _ in 0..rng.between(1, 4) {
-    rows.push(Placed { top, bottom: top + thickness - 1, bubbles: draw_bubbles(edit rng) })
-    top += thickness + gap
-  }
-
-  height = top - gap + rng.below(4)
-  var cells = List.filled(height, List.filled(inked_width, 0))
-  for row in rows {
-    for y in row.top..=row.bottom { cells[y][0] = 9 }
-  }
-
-  // Blots of up to three lines and three columns fall anywhere between the edges.
-  for _ in 0..rng.below(height + 2) {
-    (blot_top, left, darkness) = (rng.below(height), rng.between(1, 7), min(rng.between(1, 12), 9))
-    right = min(left + rng.below(3), inked_width - 2)
-    for y in blot_top..min(blot_top + rng.between(1, 3), height) {
-      for x in left..=right { cells[y][x] = darkness }
-    }
-  }
-
-  Inked { rows, cells }
-}
-
-fn Inked.form(self) -> Text {
-  @rows.map(row => "1:{row.bubbles.map(((first, last)) => "{first}-{last}").join(",")}").join(" ")
-}
-
-fn Inked.grid(self, is_upside_down: Bool) -> Text {
-  text = @cells.map(line => line.map(cell => "{cell}").join("")).join("/")
-  if is_upside_down { text.bytes.reversed().utf8_lossy() } else { text }
-}
-
-fn Inked.is_in_row(self, y: Int) -> Bool { @rows.any(row => row.top <= y <= row.bottom) }
-
-fn Inked.first_stray_line(self) -> Int? {
-  var counted = copy @cells
-  for row in @rows {
-    for (first, last) in row.bubbles {
-      if @cells[row.top..row.bottom + 1].all(line => line[first..last + 1].all(cell => cell <= 3)) {
-        continue
-      }
-
-      for x in first..=last {
-        if row.top > 0 { counted[row.top - 1][x] = 0 }
-        if row.bottom + 1 < counted.size { counted[row.bottom + 1][x] = 0 }
-      }
-    }
-  }
-
-  for y, line in counted {
-    if @is_in_row(y) { continue }
-    var bubbles = List<(Int, Int)>()
-    if @rows.last_where(row => row.bottom < y) is some(above) { bubbles.extend(above.bubbles) }
-    if @rows.first_where(row => row.top > y) is some(below) { bubbles.extend(below.bubbles) }
-    for (first, last) in bubbles {
-      if line[first..last + 1].sum() >= 6 * (last - first + 1) { return y }
-    }
-  }
-
-  none
-}
-
-fn Inked.is_blank_with_ink(self) -> Bool {
-  for row in @rows {
-    for (first, last) in row.bubbles {
-      for y in row.top..=row.bottom {
-        if @cells[y][first..last + 1].any(cell => cell >= 4) { return false }
-      }
-    }
-  }
-
-  @cells.any(line => line[1..inked_width - 1].any(cell => cell >= 2))
-}
-
-// The same sheet, with nothing outside its rows.
-fn Inked.wiped(self) -> Inked {
-  clean = List.filled(inked_width, 0)
-  cells = List.filled_by(@cells.size, y => if @is_in_row(y) { @cells[y] } else { clean })
-  Inked { rows: @rows, cells }
-}
-
-// Returns the reading and the tray, without the sheet's number.
-fn feed_and_stack(form: Str, grid: Str) -> (Text, Text) {
-  expect reply_to("FORM {form}") == "OK"
-  id = reply_to("LOAD {grid}").trim_prefix("OK sheet=")
-  (
-    reply_to("FEED").trim_prefix("OK sheet={id} "),
-    reply_to("STACK {id}").replace(" sheet={id}", ""),
-  )
-}
-
-test "ink outside the rows changes nothing, unless it's stray or every row is blank" (seed: u64) {
-  var rng = random.new(seed)
-  for _ in 0..20 {
-    sheet = draw_inked(edit rng)
-    for is_upside_down in [false, true] {
-      outcome = feed_and_stack(sheet.form(), sheet.grid(is_upside_down))
-      if sheet.first_stray_line() is some(line) {
-        expect outcome == ("status=stray_ink line={line}", "DIVERTED tray=aside")
-      } else if sheet.is_blank_with_ink() {
-        expect outcome == ("status=blank_with_ink", "DIVERTED tray=aside")
-      } else {
-        expect outcome.0.contains(" answers=")
-        expect outcome == feed_and_stack(sheet.form(), sheet.wiped().grid(is_upside_down))
-      }
-    }
-  }
-}
-
-// The marks slip up or down, and those that slip off one end come back at the other. So a row is
-// read from the lines of its neighbor, or from the gap between them.
-test "a sheet whose timing track has slipped is never accepted without one of its answers" (
-  choices: [Letter?; 4],
-  extra_gap: Few,
-  ink: Dark,
-) {
-  step = 2 + extra_gap
-  height = (choices.size + 1) * step
-  for slip in 0..height {
-    var cells = List.filled(height, List.filled(5, 0))
-    for at, choice in choices {
-      cells[(at * step + slip) % height][0] = 9
-      if choice is some(letter) { cells[at * step][1 + Int(letter)] = ink }
-    }
-
-    grid = cells.map(line => line.map(cell => "{cell}").join("")).join("/")
-    (reading, tray) = feed_and_stack("{choices.size}:1,2,3", grid)
-    if slip == 0 { expect tray == "OK tray=accepted" }
-    if tray == "OK tray=accepted" {
-      answers = reading.words().get(2) else panic("it has answers")
-      expect answers.trim_prefix("answers=").split(',').filter(answer => answer != "-").join("")
-        == choices.filter_map(choice => choice?.name.upper_ascii()).join("")
-    }
-  }
 }
 
 // ## A second pass
@@ -384,18 +222,6 @@ test "a VIEW gets the first refusal that applies" {
     ("VIEW 2 0", "ERR wrong_sheet"),
     ("VIEW 1 0", "ERR unreadable"),
   ])
-}
-
-fn Inked.view(self, row: Placed) -> Text {
-  var words = List<Text>()
-  for at, (first, last) in row.bubbles {
-    lines = @cells[row.top..row.bottom + 1].map(
-      line => line[first..last + 1].map(cell => "{cell}").join("")
-    )
-    words.push("{"ABCDEFG"[at..at + 1]}={lines.join("/")}")
-  }
-
-  words.join(" ")
 }
 
 test "each row of any sheet is shown as it was drawn, whichever way up it's fed" (seed: u64) {
