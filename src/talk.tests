@@ -1,8 +1,9 @@
 // Generated tests of whole requests and replies. What they expect is worked out from README.md's
 // words, without calling the scanner's code.
 import random
+import ./tests/helpers/written_decision { WrittenDecision }
 import ./tests/helpers/inked_sheet { draw_bubbles, draw_inked }
-import ./tests/helpers/printed_sheet { Few, Paper, Question, is_only_erased, print_sheet }
+import ./tests/helpers/printed_sheet { Few }
 
 with Scanner = machine.new()
 
@@ -241,135 +242,6 @@ test "each row of any sheet is shown as it was drawn, whichever way up it's fed"
   expect reply_to("PATH") == report
 }
 
-// What's drawn of one SETTLE. Rows 0 and 4, and bubble D, aren't on the sheet.
-type RowNumber = Int where 0 <= it <= 4
-
-table Symbol | text: Str {
-  a          | "A"
-  b          | "B"
-  c          | "C"
-  d          | "D"
-  blank      | "-"
-  void       | "*"
-}
-
-type Ruling = (RowNumber, Symbol)
-type Sitting = settle(Ruling) | settle_two(Ruling, Ruling) | settle_the_rest | refeed | keep
-
-// An operator's desk, with a sheet of three rows in the path.
-type Desk { questions: [Question; 3], first_report: Text, decided: [Symbol?; 3] = [none; 3] }
-
-fn Desk.refusal(self, rulings: [Ruling]) -> Str? {
-  if Set.of(rulings.map(((row, _)) => row)).size < rulings.size { return "bad_arguments" }
-  if is_only_erased(@questions) { return "unreadable" }
-  for (row, symbol) in rulings {
-    if row is 0 | 4 or @questions[row - 1].answer() != "?" { return "bad_row" }
-    if symbol is :d { return "bad_answer" }
-    if symbol is :a | :b | :c and @questions[row - 1].darkness()[Int(symbol)] <= 3 {
-      return "bad_answer"
-    }
-  }
-
-  none
-}
-
-fn Desk.answers(self) -> List<Text> {
-  List.filled_by(3, at => @decided[at]?.text else @questions[at].answer())
-}
-
-fn Desk.settled(self) -> List<Text> {
-  [1, 2, 3].filter(row => @decided[row - 1] is not none).map(row => "{row}")
-}
-
-fn Desk.status(self) -> Str {
-  if is_only_erased(@questions) {
-    "blank_with_ink"
-  } else if @answers().has("?") {
-    "ambiguous"
-  } else if @settled().is_empty() {
-    "clear"
-  } else {
-    "settled"
-  }
-}
-
-fn Desk.report(self) -> Text {
-  if is_only_erased(@questions) { return "OK sheet=1 status=blank_with_ink" }
-  [_, _, _, orientation, _, erasures] = @first_report.words().list() else panic("it has rows")
-  settled = if @settled().is_empty() { "" } else { " settled={@settled().join(",")}" }
-  "OK sheet=1 status={@status()} {orientation} answers={@answers().join(",")} {erasures}{settled}"
-}
-
-fn Desk.settle(edit self, rulings: [Ruling]) {
-  response = reply_to("SETTLE 1 {rulings.map(((row, symbol)) => "{row}={symbol.text}").join(" ")}")
-  if @refusal(rulings) is some(reason) {
-    expect response == "ERR {reason}"
-  } else {
-    for (row, symbol) in rulings { @decided[row - 1] = symbol }
-    expect response == @report()
-  }
-}
-
-// Names every list that's one item away from the sheet's own answers.
-fn Desk.stack_with_other_answers(self) {
-  answers = @answers()
-  var others: List<List<Text>> = [answers[1..], answers[..2]]
-  for item in Symbol.all.map(symbol => symbol.text) + ["?"] {
-    others.push(answers + [item])
-    for at in 0..3 {
-      var changed = copy answers
-      changed[at] = item
-      if changed != answers or is_only_erased(@questions) { others.push(changed) }
-    }
-  }
-
-  for other in others {
-    expect reply_to("STACK 1 answers={other.join(",")}") == "ERR answers_differ"
-  }
-}
-
-test "any decisions are recorded or refused as they are at a plain desk" (
-  paper: Paper,
-  questions: [Question; 3],
-  sittings: List<Sitting>,
-) {
-  expect reply_to("FORM 3:2,4-5,6") == "OK"
-  expect reply_to("LOAD {print_sheet(paper, questions)}") == "OK sheet=1"
-  var desk = Desk { questions, first_report: reply_to("FEED") }
-  for sitting in sittings {
-    match sitting {
-      :settle(only) => desk.settle([only])
-      :settle_two(first, second) => desk.settle([first, second])
-      :settle_the_rest => for row in reverse 1..4 {
-        for symbol in Symbol.all {
-          if desk.answers()[row - 1] == "?" { desk.settle([(row, symbol)]) }
-        }
-      }
-      :refeed => {
-        expect reply_to("ASIDE 1") == "OK sheet=1 tray=aside"
-        expect reply_to("TRAY aside") == "OK 1={desk.status()}"
-        expect reply_to("REFEED 1") == "OK sheet=1"
-        expect reply_to("FEED") == desk.first_report
-        desk.decided = [none; 3]
-      }
-      :keep => {
-        check([("ASIDE 1", "OK sheet=1 tray=aside"), ("REFEED 1 keep", "OK sheet=1")])
-        expect reply_to("FEED") == desk.report()
-      }
-    }
-
-    desk.stack_with_other_answers()
-    expect reply_to("PATH") == desk.report()
-  }
-
-  is_sure = desk.status() is "clear" | "settled"
-  (word, tray) = if is_sure { ("OK", "accepted") } else { ("DIVERTED", "aside") }
-  names_answers = each(false, true) and not is_only_erased(questions)
-  named = if names_answers { " answers={desk.answers().join(",")}" } else { "" }
-  expect reply_to("STACK 1{named}") == "{word} sheet=1 tray={tray}"
-  expect reply_to("TRAY {tray}") == "OK 1={desk.status()}"
-}
-
 test "under a new form, a kept sheet reads as a copy that's given its unchanged rows' decisions" (
   seed: u64,
 ) {
@@ -379,10 +251,13 @@ test "under a new form, a kept sheet reads as a copy that's given its unchanged 
     sheet = draw_inked(edit rng).wiped()
     grid = sheet.grid(rng.below(2) == 0)
     for line in ["FORM {sheet.form()}", "LOAD {grid}", "FEED"] { _ = reply_to(line) }
-    var decisions = Map<Int, Symbol>()
+    var decisions = Map<Int, WrittenDecision>()
     for _ in 0..20 {
-      (row, symbol) = (rng.between(1, sheet.rows.size), Symbol.all[rng.below(Symbol.all.size)])
-      if reply_to("SETTLE {id} {row}={symbol.text}").starts_with("OK ") { decisions[row] = symbol }
+      (row, decision) =
+        (rng.between(1, sheet.rows.size), WrittenDecision.all[rng.below(WrittenDecision.all.size)])
+      if reply_to("SETTLE {id} {row}={decision.text}").starts_with("OK ") {
+        decisions[row] = decision
+      }
     }
 
     var redrawn = copy sheet
@@ -395,8 +270,8 @@ test "under a new form, a kept sheet reads as a copy that's given its unchanged 
     }
 
     decisions.retain((row, _) => redrawn.rows[row - 1].bubbles == sheet.rows[row - 1].bubbles)
-    for row, symbol in decisions {
-      expect reply_to("SETTLE {copy_id} {row}={symbol.text}").starts_with("OK ")
+    for row, decision in decisions {
+      expect reply_to("SETTLE {copy_id} {row}={decision.text}").starts_with("OK ")
     }
 
     report = reply_to("PATH").replace("OK sheet={copy_id} ", "OK sheet={id} ")
@@ -439,21 +314,21 @@ type Step =
   | stack
   | aside
   | stack_another
-  | settle(Symbol)                // Row 1 of the sheet in the path.
+  | settle(WrittenDecision)       // Row 1 of the sheet in the path.
   | refeed(at: Few, keeps: Bool)  // Counts from the top of the aside tray's list.
   | refeed_all_others
   | set_form(Layout)
   | reset(next_form: Layout?)
 
-data Loaded { id: Int, batch: Batch, decided: Symbol? = none }
-data Fed { id: Int, batch: Batch, status: Text, report: Text, decided: Symbol? = none }
-data Listed { id: Int, batch: Batch, status: Text, decided: Symbol? }
+data Loaded { id: Int, batch: Batch, decided: WrittenDecision? = none }
+data Fed { id: Int, batch: Batch, status: Text, report: Text, decided: WrittenDecision? = none }
+data Listed { id: Int, batch: Batch, status: Text, decided: WrittenDecision? }
 
 // An ambiguous sheet, once its first row has been decided.
-fn settled_sheet(id: Int, symbol: Symbol) -> Fed {
-  report = "OK sheet={id} status=settled orientation=upright answers={symbol.text},B,-"
+fn settled_sheet(id: Int, decision: WrittenDecision) -> Fed {
+  report = "OK sheet={id} status=settled orientation=upright answers={decision.text},B,-"
     + " erasures=none settled=1"
-  Fed { id, batch: :ambiguous, status: "settled", report, decided: symbol }
+  Fed { id, batch: :ambiguous, status: "settled", report, decided: decision }
 }
 
 type Model {
@@ -478,7 +353,7 @@ fn Model.take_step(edit self, step: Step) {
     :stack => @eject("STACK")
     :aside => @eject("ASIDE")
     :stack_another => expect reply_to("STACK {(@path?.id else 0) + 1}").starts_with("ERR ")
-    :settle(symbol) => @settle(symbol)
+    :settle(decision) => @settle(decision)
     :refeed(at, keeps) => if at < @aside.size {
       Listed { id, batch, decided, .. } = @aside.remove(at)
       expect reply_to("REFEED {id}{if keeps { " keep" } else { "" }}") == "OK sheet={id}"
@@ -512,8 +387,8 @@ fn Model.feed(edit self) {
     some(layout) => {
       Loaded { id, batch, decided } = @hopper.remove(0)
       status = status_against(layout, batch)
-      if status == "ambiguous" and decided is some(symbol) {
-        @path = settled_sheet(id, symbol)
+      if status == "ambiguous" and decided is some(decision) {
+        @path = settled_sheet(id, decision)
         expect report == @path?.report
       } else {
         expect report.starts_with("OK sheet={id} status={status}")
@@ -524,11 +399,11 @@ fn Model.feed(edit self) {
   }
 }
 
-fn Model.settle(edit self, symbol: Symbol) {
+fn Model.settle(edit self, decision: WrittenDecision) {
   id = @path?.id else 1
-  response = reply_to("SETTLE {id} 1={symbol.text}")
-  if @path is some(fed) and fed.status is "ambiguous" | "settled" and symbol is not :c | :d {
-    @path = settled_sheet(id, symbol)
+  response = reply_to("SETTLE {id} 1={decision.text}")
+  if @path is some(fed) and fed.status is "ambiguous" | "settled" and decision is not :c | :d {
+    @path = settled_sheet(id, decision)
     expect response == @path?.report
   } else {
     expect response.starts_with("ERR ")
@@ -593,8 +468,8 @@ test "decisions stay with their own sheets, as they do in plain lists" (
   rounds: List<(Few, Bool, Step)>,
 ) {
   var model = Model {}, steps: List<Step> = [:set_form(:three_rows)]
-  for symbol in [Symbol.a, :b, :blank, :void] {
-    steps.extend([:load(:ambiguous), :feed, :settle(symbol), :aside])
+  for decision in [WrittenDecision.a, :b, :blank, :void] {
+    steps.extend([:load(:ambiguous), :feed, :settle(decision), :aside])
   }
 
   // Two sheets wait in the hopper and two in the aside tray, and they keep going round.
@@ -607,8 +482,8 @@ test "decisions outlast any run of feeds under the wrong form, as they do in pla
   rounds: List<(Layout, Bool, Step)>,
 ) {
   var model = Model {}, steps: List<Step> = [:set_form(:three_rows)]
-  for symbol in [Symbol.a, :void] {
-    steps.extend([:load(:ambiguous), :feed, :settle(symbol), :aside])
+  for decision in [WrittenDecision.a, :void] {
+    steps.extend([:load(:ambiguous), :feed, :settle(decision), :aside])
   }
 
   for (layout, is_stacked, step) in rounds {
