@@ -2,6 +2,7 @@
 import tasks
 import server/scenarios { checkpoint, close, send_sigterm, wait, write_bytes }
 import ./tests/helpers/caller { ask, ask_as, feed_new }
+import ./tests/helpers/doubtful_sheet { doubtful_report, doubtful_sheet }
 
 pub fn with_server(scenario: fn()) {
   scenarios.run(main, settings: ["--listen", "127.0.0.1:8090"], scenario)
@@ -136,65 +137,6 @@ test "of callers that refeed a sheet at once, only one moves it" with scenarios 
   })
 }
 
-// Against "FORM 3:1,2,3", its first and last rows are ambiguous.
-const doubtful_sheet = "99530/00000/90920/00000/90990"
-
-fn doubtful_report(id: Int, status: Str, answers: Str, settled: Str = "") -> Text {
-  "OK sheet={id} status={status} orientation=upright answers={answers} erasures=1C,2C"
-    + if settled.is_empty() { "" } else { " settled={settled}" }
-}
-
-fn settle_and_stack_sheet_1() {
-  expect ask("FORM 3:1,2,3\nLOAD {doubtful_sheet}") == "OK\nOK sheet=1"
-  expect ask("FEED") == doubtful_report(1, "ambiguous", "?,B,?")
-  expect ask("VIEW 1 1") == "OK sheet=1 row=1 A=9 B=5 C=3"
-  expect ask("SETTLE 1 3=*") == doubtful_report(1, "ambiguous", "?,B,*", settled: "3")
-  expect ask("SETTLE 1 1=B") == doubtful_report(1, "settled", "B,B,*", settled: "1,3")
-  expect ask("SETTLE 1 1=A") == doubtful_report(1, "settled", "A,B,*", settled: "1,3")
-  expect ask_as("ann", "PATH") == doubtful_report(1, "settled", "A,B,*", settled: "1,3")
-  expect ask("STACK 1\nTRAY accepted") == "OK sheet=1 tray=accepted\nOK 1=settled"
-  expect ask("REFEED 1\nVIEW 1 1") == "ERR not_aside\nERR path_empty"
-}
-
-fn refuse_decisions_for_sheet_2() {
-  expect ask("LOAD {doubtful_sheet}\nFEED").starts_with("OK sheet=2\nOK sheet=2 ")
-  for line in ["SETTLE 2 1=C", "SETTLE 2 3=A", "SETTLE 2 1=D", "SETTLE 2 3=A 2=B"] {
-    expect ask(line) == "ERR bad_answer"
-  }
-
-  for line in ["SETTLE 2 2=B", "SETTLE 2 1=A 4=A", "VIEW 2 0", "VIEW 2 4"] {
-    expect ask(line) == "ERR bad_row"
-  }
-
-  for line in ["SETTLE 2", "SETTLE 2 1=?", "SETTLE 2 1=a", "SETTLE 2 1=A 1=A", "REFEED"] {
-    expect ask(line) == "ERR bad_arguments"
-  }
-
-  expect ask("SETTLE 1 1=A\nREFEED 2") == "ERR wrong_sheet\nERR not_aside"
-  expect ask("PATH") == doubtful_report(2, "ambiguous", "?,B,?")
-}
-
-fn refeed_sheet_2_behind_sheet_3() {
-  expect ask("SETTLE 2 1=-") == doubtful_report(2, "ambiguous", "-,B,?", settled: "1")
-  expect ask("STACK 2\nLOAD {doubtful_sheet}") == "DIVERTED sheet=2 tray=aside\nOK sheet=3"
-  expect ask("REFEED 2\nREFEED 2") == "OK sheet=2\nERR not_aside"
-  expect ask("COUNT") == "OK loaded=3 hopper=2 path=0 accepted=1 aside=0"
-  expect ask("FEED") == doubtful_report(3, "ambiguous", "?,B,?")
-  expect ask("SETTLE 3 3=C 1=-") == doubtful_report(3, "settled", "-,B,C", settled: "1,3")
-  expect ask("ASIDE 3") == "OK sheet=3 tray=aside"
-  expect ask("FEED") == doubtful_report(2, "ambiguous", "?,B,?")
-  expect ask("ASIDE 2\nTRAY aside") == "OK sheet=2 tray=aside\nOK 3=settled 2=ambiguous"
-}
-
-test "an operator settles doubtful rows, and a refused or refed sheet keeps no decision"
-    with scenarios {
-  with_server(() => {
-    settle_and_stack_sheet_1()
-    refuse_decisions_for_sheet_2()
-    refeed_sheet_2_behind_sheet_3()
-  })
-}
-
 fn keep_decisions_until_sheet_1_is_accepted() {
   partly = doubtful_report(1, "ambiguous", "B,B,?", settled: "1")
   wholly = doubtful_report(1, "settled", "A,B,*", settled: "1,3")
@@ -277,98 +219,6 @@ test "of a REFEED and a REFEED with `keep` at once, the one that moves the sheet
       expect replies == ["ERR not_aside", "OK sheet=1"]
       expect ask("FEED") == doubtful_report(1, "ambiguous", "?,B,?")
     }
-  })
-}
-
-test "operators who settle at once each have their decision kept" with scenarios {
-  with_server(() => {
-    _ = ask("FORM 3:1,2,3\nLOAD {doubtful_sheet}\nFEED")
-    replies = simulate(only: [], () => {
-      tasks.map(["1=A", "3=C"], decision => ask_as(decision, "SETTLE 1 {decision}"))
-    })
-
-    both = doubtful_report(1, "settled", "A,B,C", settled: "1,3")
-    expect replies == [doubtful_report(1, "ambiguous", "A,B,?", settled: "1"), both]
-      or replies == [both, doubtful_report(1, "ambiguous", "?,B,C", settled: "3")]
-    expect ask("PATH") == both
-  })
-}
-
-test "a sheet that's settled and stacked at once is accepted only if the decisions came first"
-    with scenarios {
-  with_server(() => {
-    _ = ask("FORM 3:1,2,3\nLOAD {doubtful_sheet}\nFEED")
-    replies = simulate(only: [], () => {
-      tasks.map_index(2, i => ask_as("caller-{i}", ["SETTLE 1 1=A 3=C", "STACK 1"][i]))
-    })
-
-    trays = ask("TRAY accepted\nTRAY aside")
-    if replies[0] == "ERR path_empty" {
-      expect replies[1] == "DIVERTED sheet=1 tray=aside" and trays == "OK\nOK 1=ambiguous"
-    } else {
-      expect replies[0] == doubtful_report(1, "settled", "A,B,C", settled: "1,3")
-      expect replies[1] == "OK sheet=1 tray=accepted" and trays == "OK 1=settled\nOK"
-    }
-  })
-}
-
-test "a STACK that names answers moves the sheet only if it has them" with scenarios {
-  with_server(() => {
-    _ = ask("FORM 2:1,2\nLOAD 9950/0000/9090\nFEED")
-    expect ask("SETTLE 1 1=A").contains(" answers=A,B ")
-    expect ask_as("ann", "SETTLE 1 1=B").contains(" answers=B,B ")
-    for answers in ["A,B", "?,B", "B", "B,B,-"] {
-      expect ask("STACK 1 answers={answers}") == "ERR answers_differ"
-    }
-
-    expect ask("COUNT") == "OK loaded=1 hopper=0 path=1 accepted=0 aside=0"
-    expect ask("STACK 1 answers=B,B") == "OK sheet=1 tray=accepted"
-    expect ask("STACK 1 answers=B,B") == "ERR path_empty"
-
-    _ = ask("LOAD 9950/0000/9090\nLOAD 9900/0000/9000")
-    expect ask("FEED\nSTACK 2 answers=?,B").ends_with("\nDIVERTED sheet=2 tray=aside")
-    expect ask("FEED\nSTACK 3 answers=A,-").ends_with("\nOK sheet=3 tray=accepted")
-  })
-}
-
-test "a sheet that's settled anew and stacked at once is accepted only with the answer that's named"
-    with scenarios {
-  with_server(() => {
-    _ = ask("FORM 1:1,2\nLOAD 9950\nFEED\nSETTLE 1 1=A")
-    replies = simulate(only: [], () => {
-      tasks.map_index(2, i => ask_as("caller-{i}", ["SETTLE 1 1=B", "STACK 1 answers=A"][i]))
-    })
-
-    replaced = "OK sheet=1 status=settled orientation=upright answers=B erasures=none settled=1"
-    if replies[0] == "ERR path_empty" {
-      expect replies[1] == "OK sheet=1 tray=accepted"
-    } else {
-      expect replies == [replaced, "ERR answers_differ"] and ask("PATH") == replaced
-    }
-  })
-}
-
-test "a STACK that names answers gets the first refusal that applies" with scenarios {
-  malformed = each(
-    "STACK 2 answers=",
-    "STACK 1 answers=A,",
-    "STACK 1 answers=,A",
-    "STACK 1 answers=AB",
-    "STACK 1 answers=a",
-    "STACK 1 ANSWERS=A",
-    "STACK 1 A",
-    "STACK one answers=A",
-    "STACK 1 answers=A answers=A",
-    "ASIDE 1 answers=A",
-  )
-  with_server(() => {
-    expect ask("{malformed}\nSTACK 1 answers=A") == "ERR bad_arguments\nERR path_empty"
-    _ = ask("FORM 2:1,2\nLOAD 9900")
-    expect ask("FEED") == "OK sheet=1 status=timing_count expected=2 found=1"
-    expect ask("STACK 1 answers=A") == "ERR answers_differ"
-    expect ask("STACK 2 answers=A") == "ERR wrong_sheet"
-    expect ask(malformed) == "ERR bad_arguments"
-    expect ask("STACK 1") == "DIVERTED sheet=1 tray=aside"
   })
 }
 

@@ -179,69 +179,6 @@ test "a refeed isn't a load, so a full machine doesn't refuse it" {
   ])
 }
 
-test "a row is shown and settled upright, by the form that its sheet was read with" {
-  start_at(7)
-  check([
-    ("FORM 2:1-2,4-5", "OK"),
-    ("LOAD 0540979/0000899/0000000/0880009/0990209", "OK sheet=7"),
-    ("FEED", "OK sheet=7 status=ambiguous orientation=upside_down answers=B,? erasures=1A"),
-    ("FORM 1:1", "OK"),
-    ("VIEW 7 1", "OK sheet=7 row=1 A=02/00 B=99/88"),
-    ("VIEW 7 2", "OK sheet=7 row=2 A=98/79 B=00/45"),
-    (
-      "SETTLE 7 2=B",
-      "OK sheet=7 status=settled orientation=upside_down answers=B,B erasures=1A settled=2",
-    ),
-  ])
-}
-
-test "a SETTLE gets the first refusal that applies" {
-  word = each("1", "1=", "=A", "1=AB", "1==", "1=A=", "-1=A", "x=A", "1=@", "1=[", "1=É", "09=A")
-  check([
-    ("SETTLE", "ERR bad_arguments"),
-    ("SETTLE x 1=A", "ERR bad_arguments"),
-    ("SETTLE 1 9=A {word}", "ERR bad_arguments"),
-    ("SETTLE 1 0=Z", "ERR path_empty"),
-    ("FORM 2:1,2", "OK"),
-    ("LOAD 9990", "OK sheet=1"),
-    ("FEED", "OK sheet=1 status=timing_count expected=2 found=1"),
-    ("SETTLE 2 0=Z", "ERR wrong_sheet"),
-    ("SETTLE 1 0=Z", "ERR unreadable"),
-  ])
-}
-
-test "a VIEW gets the first refusal that applies" {
-  for line in ["VIEW", "VIEW 1", "VIEW 1 1 1", "VIEW x 1", "VIEW 1 A", "VIEW 1 -1"] {
-    expect reply_to(line) == "ERR bad_arguments"
-  }
-
-  check([
-    ("VIEW 1 0", "ERR path_empty"),
-    ("FORM 2:1,2", "OK"),
-    ("LOAD 9900", "OK sheet=1"),
-    ("FEED", "OK sheet=1 status=timing_count expected=2 found=1"),
-    ("VIEW 2 0", "ERR wrong_sheet"),
-    ("VIEW 1 0", "ERR unreadable"),
-  ])
-}
-
-test "each row of any sheet is shown as it was drawn, whichever way up it's fed" (seed: u64) {
-  var rng = random.new(seed)
-  sheet = draw_inked(edit rng).wiped()
-  expect reply_to("FORM {sheet.form()}") == "OK"
-  expect reply_to("LOAD {sheet.grid(each(false, true))}") == "OK sheet=1"
-  report = reply_to("FEED")
-  for row in 0..=sheet.rows.size + 1 {
-    expect reply_to("VIEW 1 {row}") == match sheet.rows.get(row - 1) {
-      _ if sheet.is_blank_with_ink() => "ERR unreadable"
-      none => "ERR bad_row"
-      some(placed) => "OK sheet=1 row={row} {sheet.view(placed)}"
-    }
-  }
-
-  expect reply_to("PATH") == report
-}
-
 test "under a new form, a kept sheet reads as a copy that's given its unchanged rows' decisions" (
   seed: u64,
 ) {
