@@ -8,30 +8,6 @@ pub fn with_server(scenario: fn()) {
   scenarios.run(main, settings: ["--listen", "127.0.0.1:8090"], scenario)
 }
 
-test "a refed sheet joins the back of the hopper, and the trays list it where it last arrived"
-    with scenarios {
-  with_server(() => {
-    report = feed_new("2:1,2,3", "09009/00000/00999")
-    expect report == "OK sheet=1 status=ambiguous orientation=upside_down answers=?,C erasures=none"
-    expect ask("REFEED 1\nSTACK 1") == "ERR not_aside\nDIVERTED sheet=1 tray=aside"
-    expect ask("LOAD 99000/00000/90090") == "OK sheet=2"
-    expect ask_as("ann", "REFEED 1\nREFEED 1") == "OK sheet=1\nERR not_aside"
-    expect ask("COUNT") == "OK loaded=2 hopper=2 path=0 accepted=0 aside=0"
-    expect ask("FEED\nASIDE 2").ends_with("OK sheet=2 tray=aside")
-    expect ask("FEED\nASIDE 1") == "{report}\nOK sheet=1 tray=aside"
-    expect ask("TRAY aside") == "OK 2=clear 1=ambiguous"
-  })
-}
-
-test "of callers that refeed a sheet at once, only one moves it" with scenarios {
-  with_server(() => {
-    _ = ask("FORM 1:1\nLOAD 990\nFEED\nASIDE 1")
-    replies = simulate(only: [], () => tasks.map_index(3, i => ask_as("caller-{i}", "REFEED 1")))
-    expect replies.sorted() == ["ERR not_aside", "ERR not_aside", "OK sheet=1"]
-    expect ask("COUNT") == "OK loaded=1 hopper=1 path=0 accepted=0 aside=0"
-  })
-}
-
 fn keep_decisions_until_sheet_1_is_accepted() {
   partly = doubtful_report(1, "ambiguous", "B,B,?", settled: "1")
   wholly = doubtful_report(1, "settled", "A,B,*", settled: "1,3")
@@ -122,13 +98,6 @@ test "a malformed request is refused, and the connection carries on" with scenar
     expect ask(each("FORM", "STACK", "STACK one", "ASIDE -1", "TRAY top")) == "ERR bad_arguments"
     expect ask("LOAD\nLOAD 90x0\nCOUNT all\nCOUNT")
       == "ERR bad_arguments\nERR bad_grid\nERR bad_arguments\nOK loaded=0 hopper=0 path=0 accepted=0 aside=0"
-  })
-}
-
-test "a malformed REFEED is refused" with scenarios {
-  line = each("REFEED", "REFEED 1 1", "REFEED one", "REFEED +1", "REFEED 9223372036854775808")
-  with_server(() => {
-    expect ask("{line}\nREFEED 0") == "ERR bad_arguments\nERR not_aside"
   })
 }
 

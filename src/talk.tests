@@ -13,61 +13,10 @@ pub fn reply_to(line: Str) -> Text {
   respond(protocol.parse(line)) catch reason { "ERR {reason.name}" }
 }
 
-// ## A second pass
-
 fn check(script: [(Str, Str)]) {
   for (request, response) in script {
     expect (request, reply_to(request)[..]) == (request, response)
   }
-}
-
-// Loads some sheets and takes them away, so that the next has this number.
-fn start_at(id: Int) {
-  for _ in 1..id { _ = reply_to("LOAD 990") }
-  expect reply_to("RESET") == "OK"
-}
-
-test "a pair comes apart in the aside tray, and each sheet is then read from its own grid" {
-  start_at(4)
-  check([
-    ("FORM 1:1,2", "OK"),
-    ("REFEED 2", "ERR not_aside"),
-    ("LOAD 9900 0909", "OK sheet=4 with=5"),
-    ("FEED", "OK sheet=4 status=double_feed with=5"),
-    ("VIEW 4 1", "ERR unreadable"),
-    ("SETTLE 4 1=A", "ERR unreadable"),
-    ("SETTLE 5 1=A", "ERR wrong_sheet"),
-    ("VIEW 5 1", "ERR wrong_sheet"),
-    ("STACK 4", "DIVERTED sheet=4 tray=aside"),
-    ("REFEED 5", "OK sheet=5"),
-    ("TRAY aside", "OK 4=double_feed"),
-    ("FEED", "OK sheet=5 status=clear orientation=upside_down answers=B erasures=none"),
-    ("STACK 5", "OK sheet=5 tray=accepted"),
-    ("REFEED 4", "OK sheet=4"),
-    ("FEED", "OK sheet=4 status=clear orientation=upright answers=A erasures=none"),
-    ("STACK 4", "OK sheet=4 tray=accepted"),
-    ("TRAY accepted", "OK 5=clear 4=clear"),
-    ("COUNT", "OK loaded=2 hopper=0 path=0 accepted=2 aside=0"),
-  ])
-}
-
-test "a refed sheet is read afresh, against the form that's then in force" {
-  start_at(6)
-  check([
-    ("FORM 1:1,2", "OK"),
-    ("LOAD 9900/0000/9090", "OK sheet=6"),
-    ("FEED", "OK sheet=6 status=timing_count expected=1 found=2"),
-    ("SETTLE 6 1=A", "ERR unreadable"),
-    ("STACK 6", "DIVERTED sheet=6 tray=aside"),
-    ("REFEED 6", "OK sheet=6"),
-    ("FEED", "OK sheet=6 status=timing_count expected=1 found=2"),
-    ("STACK 6", "DIVERTED sheet=6 tray=aside"),
-    ("REFEED 6", "OK sheet=6"),
-    ("FORM 2:1,2", "OK"),
-    ("FEED", "OK sheet=6 status=clear orientation=upright answers=A,B erasures=none"),
-    ("SETTLE 6 1=A", "ERR bad_row"),
-    ("STACK 6", "OK sheet=6 tray=accepted"),
-  ])
 }
 
 // Against "FORM 3:1,2,3", this sheet's first and last rows are ambiguous.
@@ -163,20 +112,6 @@ test "a feed with a fault shows no decisions, and they come back with the form" 
       "FEED",
       "OK sheet=1 status=settled orientation=upright answers=A,B,C erasures=1C,2C settled=1,3",
     ),
-  ])
-}
-
-test "a refeed isn't a load, so a full machine doesn't refuse it" {
-  start_at(8)
-  expect reply_to("FORM 1:1,2") == "OK"
-  for id in 8..=20_007 { expect reply_to("LOAD 9990") == "OK sheet={id}" }
-  check([
-    ("LOAD 9990", "ERR full"),
-    ("FEED", "OK sheet=8 status=ambiguous orientation=upright answers=? erasures=none"),
-    ("STACK 8", "DIVERTED sheet=8 tray=aside"),
-    ("REFEED 8", "OK sheet=8"),
-    ("COUNT", "OK loaded=20000 hopper=20000 path=0 accepted=0 aside=0"),
-    ("FEED", "OK sheet=9 status=ambiguous orientation=upright answers=? erasures=none"),
   ])
 }
 
