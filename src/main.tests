@@ -1,96 +1,10 @@
-// These tests run the real main on a simulated network and clock.
-import tasks
+// These tests run the real main on a simulated network and clock, and are about lines and
+// connections. src/tests has a file for each subject of the commands.
 import server/scenarios { checkpoint, close, send_sigterm, wait, write_bytes }
-import ./tests/helpers/caller { ask, ask_as, feed_new }
-import ./tests/helpers/doubtful_sheet { doubtful_report, doubtful_sheet }
+import ./tests/helpers/caller { ask, feed_new }
 
 pub fn with_server(scenario: fn()) {
   scenarios.run(main, settings: ["--listen", "127.0.0.1:8090"], scenario)
-}
-
-fn keep_decisions_until_sheet_1_is_accepted() {
-  partly = doubtful_report(1, "ambiguous", "B,B,?", settled: "1")
-  wholly = doubtful_report(1, "settled", "A,B,*", settled: "1,3")
-  _ = ask("FORM 3:1,2,3\nLOAD {doubtful_sheet}\nFEED\nSETTLE 1 1=B")
-  expect ask("STACK 1\nREFEED 1 keep") == "DIVERTED sheet=1 tray=aside\nOK sheet=1"
-  expect ask("FEED") == partly
-  expect ask_as("ann", "PATH") == partly
-  expect ask("STACK 1") == "DIVERTED sheet=1 tray=aside"
-
-  expect ask("REFEED 1 keep\nFEED") == "OK sheet=1\n{partly}"
-  expect ask("SETTLE 1 3=* 1=A") == wholly
-  expect ask("ASIDE 1\nREFEED 1 keep\nFEED") == "OK sheet=1 tray=aside\nOK sheet=1\n{wholly}"
-  expect ask("STACK 1\nTRAY accepted") == "OK sheet=1 tray=accepted\nOK 1=settled"
-}
-
-const sheet_3_report =
-  "OK sheet=3 status=ambiguous orientation=upside_down answers=?,B,C erasures=1C,2C settled=3"
-
-fn feed_and_set_aside(id: Int, report: Str) {
-  expect ask("FEED\nASIDE {id}") == "{report}\nOK sheet={id} tray=aside"
-}
-
-fn keep_decisions_of_sheets_2_and_3_behind_sheet_4() {
-  _ = ask("LOAD {doubtful_sheet}\nLOAD 09909/00000/02909/00000/03599\nLOAD {doubtful_sheet}")
-  _ = ask("FEED\nSETTLE 2 1=-\nASIDE 2\nFEED\nSETTLE 3 3=C\nASIDE 3")
-  expect ask("REFEED 3 keep\nREFEED 2 keep") == "OK sheet=3\nOK sheet=2"
-  expect ask("COUNT") == "OK loaded=4 hopper=3 path=0 accepted=1 aside=0"
-  feed_and_set_aside(4, doubtful_report(4, "ambiguous", "?,B,?"))
-  feed_and_set_aside(3, sheet_3_report)
-  feed_and_set_aside(2, doubtful_report(2, "ambiguous", "-,B,?", settled: "1"))
-}
-
-fn discard_decisions_of_sheet_2_for_good() {
-  for line in ["REFEED 2", "REFEED 2 keep"] {
-    expect ask(line) == "OK sheet=2"
-    feed_and_set_aside(2, doubtful_report(2, "ambiguous", "?,B,?"))
-  }
-}
-
-fn refuse_refeeds_of_sheet_3() {
-  expect ask("REFEED 1 keep\nREFEED 9 keep") == "ERR not_aside\nERR not_aside"
-  for line in ["REFEED 3 KEEP", "REFEED 3 keep keep", "REFEED keep", "REFEED 9 all"] {
-    expect ask(line) == "ERR bad_arguments"
-  }
-
-  expect ask("TRAY aside") == "OK 4=ambiguous 3=ambiguous 2=ambiguous"
-  expect ask("REFEED 3 keep") == "OK sheet=3"
-  feed_and_set_aside(3, sheet_3_report)
-}
-
-fn keep_nothing_from_a_double_feed() {
-  expect ask("LOAD {doubtful_sheet} {doubtful_sheet}") == "OK sheet=5 with=6"
-  expect ask("FEED\nSTACK 5") == "OK sheet=5 status=double_feed with=6\nDIVERTED sheet=5 tray=aside"
-  expect ask("REFEED 6 keep\nFEED") == "OK sheet=6\n{doubtful_report(6, "ambiguous", "?,B,?")}"
-  expect ask("COUNT") == "OK loaded=6 hopper=0 path=1 accepted=1 aside=4"
-}
-
-test "a sheet that's refed with `keep` has its own last decisions, and no others" with scenarios {
-  with_server(() => {
-    keep_decisions_until_sheet_1_is_accepted()
-    keep_decisions_of_sheets_2_and_3_behind_sheet_4()
-    discard_decisions_of_sheet_2_for_good()
-    refuse_refeeds_of_sheet_3()
-    keep_nothing_from_a_double_feed()
-  })
-}
-
-test "of a REFEED and a REFEED with `keep` at once, the one that moves the sheet has its way"
-    with scenarios {
-  with_server(() => {
-    _ = ask("FORM 3:1,2,3\nLOAD {doubtful_sheet}\nFEED\nSETTLE 1 1=B\nASIDE 1")
-    replies = simulate(only: [], () => {
-      tasks.map_index(2, i => ask_as("caller-{i}", ["REFEED 1 keep", "REFEED 1"][i]))
-    })
-
-    if replies[0] == "OK sheet=1" {
-      expect replies[1] == "ERR not_aside"
-      expect ask("FEED") == doubtful_report(1, "ambiguous", "B,B,?", settled: "1")
-    } else {
-      expect replies == ["ERR not_aside", "OK sheet=1"]
-      expect ask("FEED") == doubtful_report(1, "ambiguous", "?,B,?")
-    }
-  })
 }
 
 test "a malformed request is refused, and the connection carries on" with scenarios {

@@ -38,6 +38,21 @@ test "a refed sheet is read afresh, against the form that's then in force" with 
   ]))
 }
 
+test "a sheet that's blank with ink is accepted under a form that finds its marks" with scenarios {
+  with_server(() => {
+    expect feed_new("2:2,4", "9009000/0000000/9000090") == "OK sheet=1 status=blank_with_ink"
+    check([
+      ("ASIDE 1", "OK sheet=1 tray=aside"),
+      ("FORM 2:3,5", "OK"),
+      ("REFEED 1 keep", "OK sheet=1"),
+      ("FEED", "OK sheet=1 status=clear orientation=upright answers=A,B erasures=none"),
+      ("STACK 1 answers=A,B", "OK sheet=1 tray=accepted"),
+      ("TRAY accepted", "OK 1=clear"),
+      ("TRAY aside", "OK"),
+    ])
+  })
+}
+
 test "a pair comes apart in the aside tray, and each sheet is then read from its own grid"
     with scenarios {
   with_server(() => check([
