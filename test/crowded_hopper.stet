@@ -1,14 +1,9 @@
 // Fills the built server's memory with mixes of small and large sheets. It has to be able to move
 // every sheet that it took to a tray, and to list it there. A small sheet frees next to nothing as
 // it leaves the hopper, yet needs room for both.
-import exec
-import net
-import settings
-import tasks
-import ./built_server { check, fill_memory }
+import ./built_server { ids, large_sheet, listing }
 
-const callers = 6                                    // 16 MB has room for 8 connections.
-const memory_limits: List<Setting> = ["16M", "24M"]  // No server can be given less than 16 MB.
+const memory_limits: List<Setting> = ["16M", "24M"]
 
 // The small sheets that are bound for each tray. A table's room doubles as it grows, so these are
 // mostly just past a power of two.
@@ -21,55 +16,37 @@ const mixes: List<Mix> = [
   Mix { accepted: 16_400, aside: 2_100 },
 ]
 
-fn stack_clear(socket: net.Conn, id: Int) {
-  check(socket, "FEED", "OK sheet={id} status=clear orientation=upright answers=A erasures=none")
-  check(socket, "STACK {id}", "OK sheet={id} tray=accepted")
-}
-
-fn listing(first_id: Int, sheets: Size, status: Str) -> Text {
-  "OK{List.filled_by(sheets, at => " {first_id + at}={status}").join("")}"
-}
-
-// Several callers list both trays at once.
-fn check_trays(port: net.Port, mix: Mix) {
-  accepted = listing(1, mix.accepted, "clear")
-  aside = listing(mix.accepted + 1, mix.aside, "smudged_timing")
-  _ = tasks.map_index(callers, _ => {
-    socket = net.connect("127.0.0.1", port)
-    check(socket, "TRAY accepted", accepted)
-    check(socket, "TRAY aside", aside)
-  })
-}
-
-fn run_batch(port: net.Port, memory: Setting, mix: Mix) {
-  server = built_server.start(port, [exec.EnvVar { name: "STET_MEMORY", value: memory }])
-  socket = net.connect("127.0.0.1", port)
+fn run_batch(memory: Setting, mix: Mix) {
+  var server = built_server.start(memory)
   small = mix.accepted + mix.aside
-  check(socket, "FORM 1:1", "OK")
+  server.check("FORM 1:1", "OK")
   for id in 1..=small {
-    check(socket, if id <= mix.accepted { "LOAD 990" } else { "LOAD 550" }, "OK sheet={id}")
+    _ = server.load([if id <= mix.accepted { "990" } else { "550" }])
   }
 
-  var loaded = small + fill_memory(socket)
-  if loaded < small + 100 { panic("only {loaded} sheets were taken") }
+  _ = server.fill_memory([large_sheet()], at_least: 100)
 
-  for id in 1..=mix.accepted { stack_clear(socket, id) }
+  for id in 1..=mix.accepted { server.feed_and_stack(id) }
   for id in mix.accepted + 1..=small {
-    check(socket, "FEED", "OK sheet={id} status=smudged_timing")
-    check(socket, "STACK {id}", "DIVERTED sheet={id} tray=aside")
+    server.check("FEED", "OK sheet={id} status=smudged_timing")
+    server.divert(id)
   }
 
-  loaded += fill_memory(socket)
-  check_trays(port, mix)
-  for id in small + 1..=loaded { stack_clear(socket, id) }
+  _ = server.fill_memory([large_sheet()])
+  server.check_at_once([
+    ("TRAY accepted", listing(ids(1, mix.accepted), _ => "clear")),
+    ("TRAY aside", listing(ids(mix.accepted + 1, small), _ => "smudged_timing")),
+  ])
+
+  loaded = server.last_id
+  for id in small + 1..=loaded { server.feed_and_stack(id) }
   trays = "accepted={loaded - mix.aside} aside={mix.aside}"
-  check(socket, "COUNT", "OK loaded={loaded} hopper=0 path=0 {trays}")
-  built_server.stop(server)
+  server.check("COUNT", "OK loaded={loaded} hopper=0 path=0 {trays}")
+  server.stop()
 }
 
 fn main() {
-  port = settings.port("PORT") else panic("PORT isn't set")
   for memory in memory_limits {
-    for mix in mixes { run_batch(port, memory, mix) }
+    for mix in mixes { run_batch(memory, mix) }
   }
 }
