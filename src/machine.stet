@@ -2,9 +2,9 @@
 import shared_state { SharedState, Table, Visitor }
 import ./form { Form }
 import ./grid { Grid, Packed }
-import ./reader { Status }
+import ./reader
 import ./refusal { Refusal }
-import ./scan as scans { Decision, Held, Kept, Scan, Symbol, View }
+import ./scan as scans { Decision, Held, Kept, Scan, Status, Symbol, View }
 
 const max_sheets = 20_000  // Between one reset and the next.
 

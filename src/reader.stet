@@ -10,23 +10,6 @@ pub type Orientation = upright | upside_down
 
 pub type Reading = rows(orientation: Orientation, rows: List<Row>) | unreadable(Fault)
 
-// Only a clear sheet has been read with confidence. A settled one has had a person's help.
-pub type Status = clear | ambiguous | settled | unreadable(Fault)
-
-pub fn Reading.status(self) -> Status {
-  claim match result {
-    :clear => self is :rows(_, rows) and every row in rows { row.answer is not :ambiguous }
-    :ambiguous => self is :rows(_, rows) and any row in rows { row.answer is :ambiguous }
-    :settled => false
-    :unreadable(fault) => self == :unreadable(fault)
-  }
-
-  match self {
-    :rows(_, rows) => if rows.any(row => row.answer is :ambiguous) { :ambiguous } else { :clear }
-    :unreadable(fault) => :unreadable(fault)
-  }
-}
-
 spec fn has_track(sheet: Grid, marks: Int) -> Bool {
   timing.count_marks(sheet.left_edge()) == marks
     and every line in sheet.lines { line[sheet.width - 1] <= 3 }

@@ -1,8 +1,7 @@
 // The wording of replies. README.md describes it.
 import ./bubbles { Row }
 import ./machine { Counts, SheetId }
-import ./reader { Status }
-import ./scan as scans { Scan, Symbol, Verdict, View }
+import ./scan as scans { Scan, Status, Symbol, Verdict, View }
 
 pub fn counts(all: Counts) -> Text {
   "OK loaded={all.loaded} hopper={all.hopper} path={all.path}"

@@ -1,10 +1,11 @@
 // One feed of a sheet: what the machine read, and what an operator has decided.
 import ./bubbles { Bubble, Row }
+import ./fault { Fault }
 import ./form { Form }
 import ./grid { Grid, Span }
 import ./machine { SheetId }
 import ./outline { Outline }
-import ./reader { Reading, Status }
+import ./reader { Reading }
 import ./refusal { Refusal }
 
 // A person's answer. It's a type apart from the machine's, so that neither can pass for the other.
@@ -28,6 +29,9 @@ pub type Kept = List<Held?>
 
 // In this module rows count from 1, as they do for callers.
 pub data Decision { row: Int, verdict: Verdict }
+
+// Only a clear sheet has been read with confidence. A settled one has had a person's help.
+pub type Status = clear | ambiguous | settled | unreadable(Fault)
 
 // A sheet that has been fed, any that it dragged along, and what was read.
 pub type Scan {
@@ -276,16 +280,16 @@ pub fn Scan.status(self) -> Status {
     :unreadable(fault) => @reading == :unreadable(fault)
   }
 
-  status = @reading.status()
-  if status is :ambiguous and @reading is :rows(_, rows) {
-    for at, row in rows {
-      if row.answer is :ambiguous and not @verdicts.has(at + 1) { return :ambiguous }
+  match @reading {
+    :unreadable(fault) => :unreadable(fault)
+    :rows(_, rows) => {
+      for at, row in rows {
+        if row.answer is :ambiguous and not @verdicts.has(at + 1) { return :ambiguous }
+      }
+
+      if @verdicts.is_empty() { :clear } else { :settled }
     }
-
-    return :settled
   }
-
-  status
 }
 
 // The harm: a person overrules the machine, revives what the candidate rubbed out, or has their
