@@ -1,7 +1,7 @@
 // Why none of a sheet's rows could be read. The caller gets the case's name as the sheet's status.
 pub type Fault =
   | double_feed     // Two sheets were fed together.
-  | both_edges      // Both edges have ink, so either end could be the top.
+  | both_edges      // Neither edge is faint, so either end could be the top.
   | smudged_timing  // A cell of the timing track is neither faint nor dark.
   | timing_count(expected: Size, found: Size)
   | uneven_timing  // The timing marks are too unlike, in their spacing or in their thickness.

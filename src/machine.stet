@@ -94,7 +94,7 @@ pub type Machine {
   claim if @path is some(scan) {
     scan.dragged == @stuck_to.get(scan.id)
       and (scan.dragged is none or scan.reading is :unreadable(:double_feed))
-      and scan.sheet.value == @sheets.get(scan.id)?.packed.grid
+      and scan.sheet == @sheets.get(scan.id)?.packed.grid
       and every id: SheetId { @stuck_to.get(id) != scan.id }
   }
 
@@ -282,8 +282,7 @@ pub fn Machine.feed(edit self) -> Scan {
   form = @form else fail Refusal.no_form
   id = @hopper.get(@front) else fail Refusal.hopper_empty
   sheet = @sheets.at(id)
-  grid = Frozen.of(sheet.packed.value.unpacked())
-  scan = Scan(id, @stuck_to.get(id), form, grid).resumed(sheet.kept)
+  scan = Scan(id, @stuck_to.get(id), form, sheet.packed.value.unpacked()).resumed(sheet.kept)
   @hopper.remove(@front)
   if scan.dragged is not none { @hopper.remove(@front + 1) }
   @path = Frozen.of(scan)
@@ -359,7 +358,7 @@ pub fn Machine.eject(edit self, id: SheetId, wanted: Tray, answers: List<Symbol>
   // The harm: a candidate who wrote something scores nothing, and nobody looks at the paper.
   claim if succeeds and result is :accepted and old @path is some(scan) {
     scan.reading is :rows(_, rows)
-      and (reader.is_unused(scan.sheet.value) or any row in rows { row.answer is not :blank })
+      and (reader.is_unused(scan.sheet) or any row in rows { row.answer is not :blank })
   }
 
   // What was in the path goes to the tray that's reported, and nothing else moves.
@@ -405,7 +404,8 @@ pub fn Machine.eject(edit self, id: SheetId, wanted: Tray, answers: List<Symbol>
   if tray is :accepted {
     @sheets.remove(id)
   } else if scan.reading is :rows(_, _) {  // After a fault, it keeps those that it came with.
-    @sheets.at_to_edit(id).kept = scan.value.kept()
+    edit sheet = @sheets.at_to_edit(id)
+    sheet.kept = scan.value.kept(sheet.packed.height)
   }
 
   edit pile = if tray is :accepted { @accepted } else { @aside }

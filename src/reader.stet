@@ -8,17 +8,21 @@ import ./timing
 
 pub type Orientation = upright | upside_down
 
-pub type Reading = rows(orientation: Orientation, rows: List<Row>) | unreadable(Fault)
+// A sheet as its rows were read from it: which way up it came, its cells after any half turn, and
+// the timing mark of each row.
+pub data Aligned { orientation: Orientation, upright: Grid, marks: List<Span> }
+
+pub type Reading = rows(aligned: Frozen<Aligned>, rows: List<Row>) | unreadable(Fault)
 
 spec fn has_track(sheet: Grid, marks: Int) -> Bool {
   timing.count_marks(sheet.left_edge()) == marks
     and every line in sheet.lines { line[sheet.width - 1] <= 3 }
 }
 
-spec fn has_ink_in(sheet: Grid, column: Int) -> Bool {
+spec fn is_faint_in(sheet: Grid, column: Int) -> Bool {
   require 0 <= column < sheet.width
 
-  any line in sheet.lines { line[column] >= 4 }
+  every line in sheet.lines { line[column] <= 3 }
 }
 
 // For claims: no cell outside the two edge columns is above 1.
@@ -62,72 +66,78 @@ spec fn has_right_status(reading: Reading, form: Form, upright: Grid) -> Bool {
   }
 }
 
-pub fn read_sheet(form: Form, sheet: Grid) -> Reading {
-  // A sheet is turned only if its right edge has ink, and is refused only for a fault that it has.
-  claim if not has_ink_in(sheet, sheet.width - 1) {
-    has_right_status(result, form, sheet) and result is not :rows(:upside_down, _)
-  } else if not has_ink_in(sheet, 0) {
-    has_right_status(result, form, sheet.turned()) and result is not :rows(:upright, _)
+// If rows were read, the sheet came this way up, and they were read from these cells.
+spec fn is_read_as(reading: Reading, orientation: Orientation, upright: Grid) -> Bool {
+  :rows(aligned, _) = reading else return true
+  aligned.orientation == orientation and aligned.upright == upright
+}
+
+pub fn read_sheet(form: Form, take sheet: Grid) -> Reading {
+  // A sheet is turned only if its right edge isn't faint, and is refused only for a fault that it
+  // has.
+  claim if is_faint_in(old sheet, (old sheet).width - 1) {
+    has_right_status(result, form, old sheet) and is_read_as(result, :upright, old sheet)
+  } else if is_faint_in(old sheet, 0) {
+    has_right_status(result, form, (old sheet).turned())
+      and is_read_as(result, :upside_down, (old sheet).turned())
   } else {
     result is :unreadable(:both_edges)
   }
 
-  // Rows are read only if one edge has the form's count of timing marks, and the other has no ink.
-  claim if result is :rows(orientation, rows) {
-    rows.size == form.rows.size and match orientation {
-      :upright => has_track(sheet, form.rows.size) and rows == read_upright(form, sheet)
-      :upside_down =>
-        has_track(sheet.turned(), form.rows.size) and rows == read_upright(form, sheet.turned())
+  // Rows are read only if one edge has the form's count of timing marks, and the other is faint.
+  claim if result is :rows(aligned, rows) {
+    rows.size == form.rows.size
+      and has_track(aligned.upright, form.rows.size)
+      and aligned.marks == timing.dark_runs(aligned.upright.left_edge())
+      and (aligned.marks, rows) == read_upright(form, aligned.upright)
+  }
+
+  // The cells that are kept for VIEW and SETTLE give the very answers and erasures that are
+  // reported.
+  claim if result is :rows(aligned, rows) {
+    stray.lines_up(form, aligned.upright, aligned.marks) and every at, row in rows {
+      cells = judged_cells(aligned.upright, aligned.marks[at], form.rows[at])
+      bubbles.is_right_answer(row.answer, cells) and row.erasures == bubbles.erasures_in(cells)
     }
   }
 
   // A sheet is read as wholly blank only if it's unused.
   claim if result is :rows(_, rows) {
-    is_unused(sheet) or any row in rows { row.answer is not :blank }
+    is_unused(old sheet) or any row in rows { row.answer is not :blank }
   }
 
   orientation = orientation_of(sheet) else return :unreadable(:both_edges)
-  upright = if orientation is :upright { sheet } else { sheet.turned() }
-  rows = read_upright(form, upright) catch fault { return :unreadable(fault) }
-  if rows.all(row => row.answer is :blank) and has_ink_between_edges(upright) {
-    return :unreadable(:blank_with_ink)
-  }
-
-  :rows(orientation, rows)
+  if orientation is :upside_down { sheet = sheet.turned() }
+  (marks, rows) = read_upright(form, sheet) catch fault { return :unreadable(fault) }
+  :rows(Frozen.of(Aligned { orientation, upright: sheet, marks }), rows)
 }
 
-// The timing marks are printed on the left. If both edges have ink, the one with the right count of
-// marks can't be trusted, since it might be dirt and the other a damaged track.
+// The timing marks are printed on the left. If either edge could be the track, the one with the
+// right count of marks can't be trusted, since it might be dirt and the other a damaged track.
 fn orientation_of(sheet: Grid) -> Orientation? {
-  if not has_ink(sheet.right_edge()) { return :upright }
-  if has_ink(sheet.left_edge()) { none } else { :upside_down }
+  if not could_be_track(sheet.right_edge()) { return :upright }
+  if could_be_track(sheet.left_edge()) { none } else { :upside_down }
 }
 
-fn has_ink(edge: [Darkness]) -> Bool { edge.any(cell => cell > max_faint) }
+fn could_be_track(edge: [Darkness]) -> Bool { edge.any(cell => cell > max_faint) }
 
-fn has_ink_between_edges(sheet: Grid) -> Bool {
-  claim result == not is_unused(sheet)
-
-  sheet.lines.any(line => line[1..sheet.width - 1].any(cell => cell > max_clean))
-}
-
-fn read_upright(form: Form, sheet: Grid) -> List<Row> {
+// Returns each row's timing mark and what it says, or fails with the sheet's first fault.
+fn read_upright(form: Form, sheet: Grid) -> (List<Span>, List<Row>) {
   claim if succeeds {
-    result.size == form.rows.size and timing.count_marks(sheet.left_edge()) == result.size
+    result.1.size == form.rows.size and timing.count_marks(sheet.left_edge()) == result.1.size
   }
 
   // Each row's answer and erasures come from the cells where its timing mark's lines cross its
   // bubbles' columns.
   claim if succeeds {
-    marks = timing.find_rows(sheet.left_edge(), form.rows.size)
-    every at, row in result {
-      patches = form.rows[at].map(columns => sheet.patch(marks[at], columns))
+    result.0 == timing.find_rows(sheet.left_edge(), form.rows.size) and every at, row in result.1 {
+      patches = form.rows[at].map(columns => sheet.patch(result.0[at], columns))
       bubbles.is_right_answer(row.answer, patches) and row.erasures == bubbles.erasures_in(patches)
     }
   }
 
   claim if succeeds {
-    result.all(row => row.answer is :blank)
+    result.1.all(row => row.answer is :blank)
       == has_no_pencil(form, sheet, timing.dark_runs(sheet.left_edge()))
   }
 
@@ -140,35 +150,27 @@ fn read_upright(form: Form, sheet: Grid) -> List<Row> {
   marks = timing.find_rows(sheet.left_edge(), form.rows.size)
   if not form.fits(sheet.width) { fail Fault.too_narrow }
   if stray.first_line(form, sheet, marks) is some(line) { fail Fault.stray_ink(line) }
-  List.filled_by(marks.size, at => {
-    bubbles.read_row(form.rows[at].map(columns => sheet.patch(marks[at], columns)))
+  rows = List.filled_by(marks.size, at => {
+    bubbles.read_row(judged_cells(sheet, marks[at], form.rows[at]))
   })
+
+  if rows.all(row => row.answer is :blank) and has_ink(sheet) { fail Fault.blank_with_ink }
+  (marks, rows)
 }
 
-// The cells that each row's bubbles were judged from, upright. They're found again when they're
-// needed, so that a sheet which nobody looks at costs no more to feed.
-pub fn judged_cells(form: Form, sheet: Grid) -> List<List<Bubble>> {
-  proved require read_sheet(form, sheet) is :rows(_, _)
+// The cells that one row's bubbles are judged from.
+pub fn judged_cells(upright: Grid, mark: Span, row: [Span]) -> List<Bubble> {
+  require mark.end <= upright.lines.size and every columns in row { columns.end <= upright.width }
+  claim result == row.map(columns => upright.patch(mark, columns))
 
-  claim if read_sheet(form, sheet) is :rows(orientation, rows) {
-    upright = if orientation is :upright { sheet } else { sheet.turned() }
-    marks = timing.dark_runs(upright.left_edge())
-    result.size == rows.size and every at in 0..rows.size {
-      result[at] == form.rows[at].map(columns => upright.patch(marks[at], columns))
-    }
-  }
+  row.map(columns => upright.patch(mark, columns))
+}
 
-  // These very cells give the answers and the erasures that were reported.
-  claim if read_sheet(form, sheet) is :rows(_, rows) {
-    every at, row in rows {
-      bubbles.is_right_answer(row.answer, result[at])
-        and row.erasures == bubbles.erasures_in(result[at])
-    }
-  }
+// Whether any cell between the edges is darker than the grain of the paper.
+fn has_ink(sheet: Grid) -> Bool {
+  claim result == not is_unused(sheet)
 
-  upright = if orientation_of(sheet) is some(:upright) { sheet } else { sheet.turned() }
-  marks = timing.dark_runs(upright.left_edge())
-  List.filled_by(marks.size, at => form.rows[at].map(columns => upright.patch(marks[at], columns)))
+  sheet.lines.any(line => line[1..sheet.width - 1].any(cell => cell > max_clean))
 }
 
 // A row's cells and answer depend on its own bubbles, and not on the rest of the form.
@@ -176,9 +178,9 @@ pub proof fn rows_stand_alone(one: Form, other: Form, sheet: Grid, at: Int) {
   require read_sheet(one, sheet) is :rows(_, _) and read_sheet(other, sheet) is :rows(_, _)
   require 0 <= at < one.rows.size and one.rows.get(at) == other.rows.get(at)
 
-  claim judged_cells(one, sheet)[at] == judged_cells(other, sheet)[at]
-  claim read_sheet(one, sheet) is :rows(_, rows)
-    and read_sheet(other, sheet) is :rows(_, others)
+  claim read_sheet(one, sheet) is :rows(aligned, rows)
+    and read_sheet(other, sheet) is :rows(other_aligned, others)
+    and aligned.value == other_aligned.value
     and rows[at].answer == others[at].answer
 }
 
@@ -194,8 +196,8 @@ pub proof fn either_way_up(form: Form, sheet: Grid) {
 }
 
 proof fn edges_swap(sheet: Grid) {
-  claim has_ink(sheet.turned().left_edge()) == has_ink(sheet.right_edge())
-  claim has_ink(sheet.turned().right_edge()) == has_ink(sheet.left_edge())
+  claim could_be_track(sheet.turned().left_edge()) == could_be_track(sheet.right_edge())
+  claim could_be_track(sheet.turned().right_edge()) == could_be_track(sheet.left_edge())
 }
 
 proof fn two_turns_cancel(sheet: Grid) { claim sheet.turned().turned() == sheet }

@@ -6,7 +6,7 @@ import ./scan { Scan }
 fn scan_of(blocks: Str, lines: [Str]) -> Scan {
   form = forms.parse(blocks.words().list()) else panic("it's a form")
   sheet = grid.parse(lines.join("/")) else panic("it's a grid")
-  Scan(1, dragged: none, form: Frozen.of(form), sheet: Frozen.of(sheet))
+  Scan(1, dragged: none, form: Frozen.of(form), sheet: sheet)
 }
 
 fn reading_of(blocks: Str, lines: [Str]) -> Reading { scan_of(blocks, lines).reading }
@@ -53,12 +53,12 @@ test "no row is read from a sheet that doesn't match the form" {
 test "an upside-down sheet is turned before it's read" {
   upright = reading_of("2:1,2,3", ["99200", "00000", "90090", "00000"])
   turned = reading_of("2:1,2,3", ["00000", "09009", "00000", "00299"])
-  :rows(:upright, rows) = upright else panic("it's upright")
-  expect upright.answers() == [:choice(0), :choice(2)]
-  expect turned == :rows(:upside_down, rows)
+  :rows(aligned, rows) = upright else panic("it's read")
+  expect aligned.orientation == :upright and upright.answers() == [:choice(0), :choice(2)]
+  expect turned == :rows(Frozen.of(Aligned { ..aligned.value, orientation: :upside_down }), rows)
 }
 
-test "a sheet with ink on both edges isn't read either way up" {
+test "a sheet with no faint edge isn't read either way up" {
   expect reading_of("2:1,2", ["9900", "0004", "9090"]) == :unreadable(:both_edges)
   expect reading_of("2:1,2", ["9909", "0000", "0099"]) == :unreadable(:both_edges)
   expect scan_of("2:1,2", ["9900", "0003", "9090"]).status() == :clear

@@ -16,8 +16,8 @@ pub fn tray(sheets: [(SheetId, Status)]) -> Text {
 
 pub fn scan(fed: Scan) -> Text {
   details = match fed.reading {
-    :rows(orientation, rows) => " orientation={orientation.name} answers={answers(fed.answers())}"
-      + " erasures={erasures(rows)}{settled_rows(fed.verdicts)}"
+    :rows(aligned, rows) => " orientation={aligned.orientation.name}"
+      + " answers={answers(fed.answers())} erasures={erasures(rows)}{settled_rows(fed.verdicts)}"
     :unreadable(:timing_count(expected, found)) => " expected={expected} found={found}"
     :unreadable(:stray_ink(line)) => " line={line}"
     :unreadable(_) => ""

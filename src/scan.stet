@@ -1,5 +1,5 @@
 // One feed of a sheet: what the machine read, and what an operator has decided.
-import ./bubbles { Bubble, Row }
+import ./bubbles { Bubble }
 import ./fault { Fault }
 import ./form { Form }
 import ./grid { Grid, Span }
@@ -38,12 +38,12 @@ pub type Scan {
   pub readonly id: SheetId,
   pub readonly dragged: SheetId?,
   pub readonly form: Frozen<Form>,  // The one that was in force at the feed.
-  pub readonly sheet: Frozen<Grid>,
+  pub readonly sheet: ProofOnly<Grid>,  // As it was fed. The reading has the cells that are needed.
   pub readonly reading: Reading,  // The machine's own, which no decision changes.
   pub readonly verdicts: Map<Int, Verdict> = Map(),  // By row.
 }
   claim if @dragged is none {
-    @reading == reader.read_sheet(@form.value, @sheet.value)
+    @reading == reader.read_sheet(@form.value, @sheet)
   } else {
     @reading is :unreadable(:double_feed)
   }
@@ -57,18 +57,14 @@ pub type Scan {
 // The cells of one row's bubbles, and the columns that each covers.
 pub data View { bubbles: List<Bubble>, columns: List<Span> }
 
-pub fn Scan.new(
-  id: SheetId,
-  dragged: SheetId?,
-  take form: Frozen<Form>,
-  take sheet: Frozen<Grid>,
-) -> Scan {
+pub fn Scan.new(id: SheetId, dragged: SheetId?, take form: Frozen<Form>, take sheet: Grid) -> Scan {
+  spec as_fed = sheet
   reading: Reading = match dragged {
-    none => reader.read_sheet(form.value, sheet.value)
+    none => reader.read_sheet(form.value, sheet)
     some(_) => :unreadable(:double_feed)
   }
 
-  Scan { id, dragged, form, sheet, reading }
+  Scan { id, dragged, form, sheet: proof_only(as_fed), reading }
 }
 
 pub fn Scan.view(self, row: Int) -> View {
@@ -78,14 +74,25 @@ pub fn Scan.view(self, row: Int) -> View {
   }
 
   claim if succeeds {
-    result.bubbles == reader.judged_cells(@form.value, @sheet.value)[row - 1]
-      and result.columns == @form.rows[row - 1]
+    result.bubbles == @judged_cells(row - 1) and result.columns == @form.rows[row - 1]
   }
 
   :rows(_, rows) = @reading else fail Refusal.unreadable
   if not (1 <= row <= rows.size) { fail Refusal.bad_row }
-  cells = reader.judged_cells(@form.value, @sheet.value)
-  View { bubbles: cells[row - 1], columns: @form.rows[row - 1] }
+  View { bubbles: @judged_cells(row - 1), columns: @form.rows[row - 1] }
+}
+
+fn Scan.judged_cells(self, at: Int) -> List<Bubble> {
+  proved require @reading is :rows(_, rows) and 0 <= at < rows.size
+
+  // These very cells give the answer and the erasures that were reported.
+  claim @reading is :rows(aligned, rows)
+    and result == @form.rows[at].map(columns => aligned.upright.patch(aligned.marks[at], columns))
+    and bubbles.is_right_answer(rows[at].answer, result)
+    and rows[at].erasures == bubbles.erasures_in(result)
+
+  :rows(aligned, _) = @reading else panic("the sheet was read")
+  reader.judged_cells(aligned.upright, aligned.marks[at], @form.rows[at])
 }
 
 // For claims: README.md's rule for one decision.
@@ -93,7 +100,7 @@ pub spec fn Scan.refusal_of(self, decision: Decision) -> Refusal? {
   :rows(_, rows) = @reading else return :unreadable
   if rows.get(decision.row - 1)?.answer is not some(:ambiguous) { return :bad_row }
   :choice(chosen) = decision.verdict else return none
-  cells = reader.judged_cells(@form.value, @sheet.value)[decision.row - 1]
+  cells = @judged_cells(decision.row - 1)
   if chosen < cells.size and any cell in cells[chosen] { cell >= 4 } { none } else { :bad_answer }
 }
 
@@ -132,8 +139,7 @@ pub fn Scan.settled(self, decisions: [Decision]) -> Scan {
       and result.reading == @reading
   }
 
-  :rows(_, rows) = @reading else fail Refusal.unreadable
-  cells = reader.judged_cells(@form.value, @sheet.value)
+  if @reading is :unreadable(_) { fail Refusal.unreadable }
   var verdicts = copy @verdicts
   for at, decision in decisions {
     invariant every done in 0..at { @refusal_of(decisions[done]) is none }
@@ -141,7 +147,7 @@ pub fn Scan.settled(self, decisions: [Decision]) -> Scan {
       verdicts.get(any_row) == verdict_after(decisions[..at], any_row, @verdicts.get(any_row))
     }
 
-    if objection_to(decision, rows, cells) is some(reason) { fail reason }
+    if @objection_to(decision) is some(reason) { fail reason }
     verdicts[decision.row] = decision.verdict
   }
 
@@ -179,10 +185,11 @@ pub spec fn Scan.is_kept_in(self, kept: [Held?]) -> Bool {
   }
 }
 
-pub fn Scan.kept(self) -> Kept {
-  claim @is_kept_in(result) and has_room(result, @sheet.lines.size)
+pub fn Scan.kept(self, height: Size) -> Kept {
+  proved require height == @sheet.lines.size
+  claim @is_kept_in(result) and has_room(result, height)
 
-  var kept = nothing_kept(@sheet.lines.size)
+  var kept = nothing_kept(height)
   for row, verdict in @verdicts {
     kept[row - 1] = Held { verdict, outline: Outline(@form.rows[row - 1]) }
   }
@@ -218,14 +225,11 @@ pub fn Scan.resumed(take self, earlier: Kept) -> Scan {
     and result.reading == (old self).reading
 
   if earlier.all(place => place is none) { return self }
-  :rows(_, rows) = @reading else return self
-  cells = reader.judged_cells(@form.value, @sheet.value)
   var verdicts = Map<Int, Verdict>()
   for at, place in earlier {
     Held { verdict, outline: made_for } = place else continue
     row = at + 1
-    if objection_to(Decision { row, verdict }, rows, cells) is none
-        and made_for.matches(@form.rows[at]) {
+    if @objection_to(Decision { row, verdict }) is none and made_for.matches(@form.rows[at]) {
       verdicts[row] = verdict
     }
   }
@@ -233,11 +237,15 @@ pub fn Scan.resumed(take self, earlier: Kept) -> Scan {
   Scan { ..self, verdicts }
 }
 
-fn objection_to(decision: Decision, rows: [Row], cells: [List<Bubble>]) -> Refusal? {
+fn Scan.objection_to(self, decision: Decision) -> Refusal? {
+  claim result == @refusal_of(decision)
+
   Decision { row, verdict } = decision
+  :rows(_, rows) = @reading else return :unreadable
   if not (1 <= row <= rows.size and rows[row - 1].answer is :ambiguous) { return :bad_row }
   :choice(chosen) = verdict else return none
-  bubble = cells[row - 1].get(chosen) else return :bad_answer
+  cells = @judged_cells(row - 1)
+  bubble = cells.get(chosen) else return :bad_answer
   if bubbles.has_pencil(bubble) { none } else { :bad_answer }
 }
 
@@ -308,25 +316,25 @@ pub proof fn a_decision_is_harmless(scan: Scan, row: Int) {
 pub proof fn no_decision_is_lost(before: Scan, after: Scan, row: Int) {
   require after.sheet == before.sheet and after.reading is :rows(_, _)
   require after.form.rows.get(row - 1) == before.form.rows.get(row - 1)
-  require after.is_resumed_from(before.kept())
+  require after.is_resumed_from(before.kept(before.sheet.lines.size))
 
   claim after.verdicts.get(row) == before.verdicts.get(row)
 
   if before.verdicts.has(row) {
-    reader.rows_stand_alone(before.form.value, after.form.value, before.sheet.value, row - 1)
+    reader.rows_stand_alone(before.form.value, after.form.value, before.sheet, row - 1)
   }
 }
 
 // The harm: a decision is applied to bubbles that its operator wasn't looking at.
 pub proof fn no_decision_moves(before: Scan, after: Scan, row: Int) {
-  require after.is_resumed_from(before.kept())
+  require after.is_resumed_from(before.kept(before.sheet.lines.size))
 
   claim if after.verdicts.has(row) {
     after.verdicts.get(row) == before.verdicts.get(row)
       and after.form.rows.get(row - 1) == before.form.rows.get(row - 1)
   }
 
-  if after.verdicts.has(row) and held_in(before.kept(), row) is some(held) {
+  if after.verdicts.has(row) and held_in(before.kept(before.sheet.lines.size), row) is some(held) {
     outline.traces_one_row(held.outline, before.form.rows[row - 1], after.form.rows[row - 1])
   }
 }
