@@ -1,4 +1,5 @@
 // Tells marks from erasures, and decides what one row of bubbles says.
+import ./answer { Answer }
 import ./grid { Darkness, max_faint, min_dark }
 
 pub const max_clean = 1  // Up to this is the grain of the paper, and isn't reported as an erasure.
@@ -7,9 +8,6 @@ pub const max_clean = 1  // Up to this is the grain of the paper, and isn't repo
 pub type Bubble = List<Darkness>
 
 type Shade = clean | erased | doubtful | marked
-
-// Bubbles are counted from 0, in the order that the form lists them.
-pub type Answer = choice(Size) | blank | ambiguous
 
 pub data Row { answer: Answer, erasures: List<Size> }
 
@@ -70,6 +68,7 @@ pub spec fn is_right_answer(answer: Answer, bubbles: [Bubble]) -> Bool {
   match answer {
     :choice(chosen) => is_only_mark(bubbles, chosen)
     :blank => every bubble in bubbles { is_faint(bubble) }
+    :void => false
     :ambiguous => (any bubble in bubbles { not is_faint(bubble) })
       and every chosen in 0..bubbles.size { not is_only_mark(bubbles, chosen) }
   }

@@ -1,10 +1,11 @@
 // The one machine that all callers share, and the rules for moving sheets through it.
 import shared_state { SharedState, Table, Visitor }
+import ./answer { Answer, Decision }
 import ./form { Form }
 import ./grid { Grid, Packed }
 import ./reader
 import ./refusal { Refusal }
-import ./scan as scans { Decision, Held, Kept, Scan, Status, Symbol, View }
+import ./scan as scans { KeptDecision, Scan, Status, View }
 
 const max_sheets = 20_000  // Between one reset and the next.
 
@@ -20,7 +21,7 @@ pub type Tray = accepted | aside
 
 // `kept` is the decisions that it was last set aside with, unless a REFEED has discarded them. They
 // have no table of their own, since that would have to grow after the last load that memory allows.
-data Sheet { packed: Frozen<Packed>, kept: Kept }
+data Sheet { packed: Frozen<Packed>, kept: List<KeptDecision?> }
 
 // A sheet in a tray. `arrival` is how many sheets had come to either tray before it.
 data Stacked { status: Status, arrival: Int }
@@ -163,7 +164,7 @@ spec fn Machine.is_in_hopper(self, id: SheetId) -> Bool {
   any turn in @front..@back { @hopper.get(turn) == id }
 }
 
-spec fn Machine.kept_for(self, id: SheetId) -> [Held?] {
+spec fn Machine.kept_for(self, id: SheetId) -> [KeptDecision?] {
   if @sheets.get(id) is some(sheet) { sheet.kept } else { [] }
 }
 
@@ -269,7 +270,7 @@ pub fn Machine.feed(edit self) -> Scan {
   claim if succeeds { result.form == old @form }
   claim if succeeds { result.is_resumed_from((old self).kept_for(result.id)) }
   claim if succeeds and scans.holds_nothing((old self).kept_for(result.id)) {
-    result.verdicts.is_empty()
+    result.decisions.is_empty()
   }
 
   claim if succeeds and result.dragged is none {
@@ -316,13 +317,13 @@ pub fn Machine.view(self, id: SheetId, row: Int) -> View {
     == (@path is some(scan)
       and scan.id == id
       and scan.reading is :rows(_, rows)
-      and 1 <= row <= rows.size)
+      and 0 <= row < rows.size)
 
   @named(id).value.view(row)
 }
 
 // Records all of the decisions or none, and returns the reading as it then stands.
-pub fn Machine.settle(edit self, id: SheetId, decisions: [Decision]) -> Scan {
+pub fn Machine.settle(edit self, id: SheetId, decisions: [(Int, Decision)]) -> Scan {
   claim if succeeds {
     old @path is some(scan) and scan.id == id and result == scan.value.settled(decisions)
   }
@@ -332,7 +333,7 @@ pub fn Machine.settle(edit self, id: SheetId, decisions: [Decision]) -> Scan {
     == (old @path is some(scan)
       and scan.id == id
       and scan.reading is :rows(_, _)
-      and every decision in decisions { scan.value.refusal_of(decision) is none })
+      and every (row, decision) in decisions { scan.value.refusal_of(row, decision) is none })
 
   scan = @named(id).value.settled(decisions)
   @path = Frozen.of(scan)
@@ -341,7 +342,7 @@ pub fn Machine.settle(edit self, id: SheetId, decisions: [Decision]) -> Scan {
 
 // Moves the waiting sheet to a tray, and returns that tray. It's the one that was asked for, unless
 // the sheet has to be diverted. A caller that gives `answers` moves only a sheet that has them.
-pub fn Machine.eject(edit self, id: SheetId, wanted: Tray, answers: List<Symbol>?) -> Tray {
+pub fn Machine.eject(edit self, id: SheetId, wanted: Tray, answers: List<Answer>?) -> Tray {
   claim succeeds
     == (old @path is some(scan)
       and scan.id == id

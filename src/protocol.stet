@@ -1,9 +1,9 @@
 // Parses a line into a request. README.md lists the commands.
+import ./answer { Answer, Decision }
 import ./form { Form }
 import ./grid { Grid }
 import ./machine { SheetId, Tray }
 import ./refusal { Refusal }
-import ./scan { Decision, Symbol, Verdict }
 
 pub type Request =
   | set_form(Form)
@@ -11,10 +11,10 @@ pub type Request =
   | load_stuck(top: Grid, bottom: Grid)
   | feed
   | path
-  | eject(id: SheetId, wanted: Tray, answers: List<Symbol>?)
+  | eject(id: SheetId, wanted: Tray, answers: List<Answer>?)
   | refeed(id: SheetId, keeps_decisions: Bool)
   | view(id: SheetId, row: Int)
-  | settle(id: SheetId, decisions: List<Decision>)
+  | settle(id: SheetId, decisions: List<(Int, Decision)>)
   | tray(Tray)
   | count
   | reset
@@ -75,7 +75,7 @@ pub fn parse(line: [u8]) -> Request {
     ["ASIDE", id] => :eject(parse_number(id), :aside, answers: none)
     ["REFEED", id] => :refeed(parse_number(id), keeps_decisions: false)
     ["REFEED", id, "keep"] => :refeed(parse_number(id), keeps_decisions: true)
-    ["VIEW", id, row] => :view(parse_number(id), parse_number(row))
+    ["VIEW", id, row] => :view(parse_number(id), parse_row(row))
     ["SETTLE", id, _, ..] => :settle(parse_number(id), parse_decisions(words[2..]))
     ["TRAY", name] => :tray(Tray.from_name(name) else fail Refusal.bad_arguments)
     ["COUNT"] => :count
@@ -89,69 +89,62 @@ pub fn parse(line: [u8]) -> Request {
 
 fn parse_number(word: Str) -> Int { word.parse_digits(10) else fail Refusal.bad_arguments }
 
+// Callers number rows from 1. No sheet has the row that a 0 names.
+fn parse_row(word: Str) -> Int { parse_number(word) - 1 }
+
 fn parse_grid(word: Str) -> Grid { grid.parse(word) else fail Refusal.bad_grid }
 
-spec fn spells(symbol: [u8], verdict: Verdict) -> Bool {
-  symbol is [byte] and match verdict {
+spec fn spells(item: [u8], answer: Answer) -> Bool {
+  item is [byte] and match answer {
     :choice(bubble) => bubble < 26 and byte == 'A' + bubble
-    :blank => byte == '-'
-    :void => byte == '*'
-  }
-}
-
-spec fn spells_symbol(item: [u8], symbol: Symbol) -> Bool {
-  item is [byte] and match symbol {
-    :letter(bubble) => bubble < 26 and byte == 'A' + bubble
     :blank => byte == '-'
     :void => byte == '*'
     :ambiguous => byte == '?'
   }
 }
 
-fn parse_decisions(words: [Str]) -> List<Decision> {
+fn parse_decisions(words: [Str]) -> List<(Int, Decision)> {
   // Each word gives one decision, and no row is named twice.
   claim if succeeds {
-    result.size == words.size and result.all_distinct(each => each.row)
+    result.size == words.size and result.all_distinct(each => each.0)
   }
 
   claim if succeeds {
-    every at, decision in result {
-      (number, answer) = words[at].cut('=')
-      parsed_int(number) == decision.row
-        and answer is some(symbol)
-        and spells(symbol, decision.verdict)
+    every at, (row, decision) in result {
+      (number, after) = words[at].cut('=')
+      parsed_int(number) == row + 1 and after is some(item) and spells(item, decision.answer())
     }
   }
 
-  var decisions = List<Decision>(), rows = Set<Int>()
+  var decisions = List<(Int, Decision)>(), rows = Set<Int>()
   for word in words {
-    (number, answer) = word.cut('=')
-    row = parse_number(number)
+    (number, item) = word.cut('=')
+    row = parse_row(number)
     if not rows.add(row) { fail Refusal.bad_arguments }
-    decisions.push(Decision { row, verdict: parse_verdict(answer else fail Refusal.bad_arguments) })
+    decisions.push((row, parse_decision(item else fail Refusal.bad_arguments)))
   }
 
   decisions
 }
 
-fn parse_answers(word: Str) -> List<Symbol> {
-  // Each item gives one symbol, in order.
+fn parse_answers(word: Str) -> List<Answer> {
+  // Each item gives one answer, in order.
   claim if succeeds {
     word.strip_prefix("answers=") is some(list)
       and result.size == list.parts(',').size
-      and every at, symbol in result { spells_symbol(list.parts(',')[at], symbol) }
+      and every at, answer in result { spells(list.parts(',')[at], answer) }
   }
 
   list = word.strip_prefix("answers=") else fail Refusal.bad_arguments
-  var symbols = List<Symbol>()
+  var answers = List<Answer>()
   for item in list.split(',') {
-    symbols.push(if item == "?" { :ambiguous } else { parse_verdict(item).symbol() })
+    answers.push(if item == "?" { :ambiguous } else { parse_decision(item).answer() })
   }
 
-  symbols
+  answers
 }
 
-fn parse_verdict(word: Str) -> Verdict {
+fn parse_decision(word: Str) -> Decision {
   match word.bytes {
     ['-'] => :blank
     ['*'] => :void

@@ -1,4 +1,4 @@
-import ./bubbles { Answer }
+import ./answer { Answer }
 import ./form as forms
 import ./grid
 import ./scan { Scan }

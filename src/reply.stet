@@ -1,7 +1,8 @@
 // The wording of replies. README.md describes it.
+import ./answer { Answer, Decision }
 import ./bubbles { Row }
 import ./machine { Counts, SheetId }
-import ./scan as scans { Scan, Status, Symbol, Verdict, View }
+import ./scan as scans { Scan, Status, View }
 
 pub fn counts(all: Counts) -> Text {
   "OK loaded={all.loaded} hopper={all.hopper} path={all.path}"
@@ -17,7 +18,7 @@ pub fn tray(sheets: [(SheetId, Status)]) -> Text {
 pub fn scan(fed: Scan) -> Text {
   details = match fed.reading {
     :rows(aligned, rows) => " orientation={aligned.orientation.name}"
-      + " answers={answers(fed.answers())} erasures={erasures(rows)}{settled_rows(fed.verdicts)}"
+      + " answers={answers(fed.answers())} erasures={erasures(rows)}{settled_rows(fed.decisions)}"
     :unreadable(:timing_count(expected, found)) => " expected={expected} found={found}"
     :unreadable(:stray_ink(line)) => " line={line}"
     :unreadable(_) => ""
@@ -28,7 +29,7 @@ pub fn scan(fed: Scan) -> Text {
 }
 
 pub fn view(id: SheetId, row: Int, shown: View) -> Text {
-  var text = "OK sheet={id} row={row}"
+  var text = "OK sheet={id} row={row + 1}"
   for at, bubble in shown.bubbles {
     lines = bubble.chunks(shown.columns[at].size())
     text.add(" {letter(at)}={lines.map(line => line.map(cell => "{cell}").join("")).join("/")}")
@@ -51,16 +52,16 @@ table status_word(status: Status) -> Str {
   :unreadable(:blank_with_ink)     => "blank_with_ink"
 }
 
-fn answers(symbols: [Symbol]) -> Text { symbols.map(symbol => symbol_text(symbol)).join(",") }
+fn answers(rows: [Answer]) -> Text { rows.map(row => answer_text(row)).join(",") }
 
-fn settled_rows(verdicts: Map<Int, Verdict>) -> Text {
-  if verdicts.is_empty() { return "" }
-  " settled={verdicts.keys().sorted().map(row => "{row}").join(",")}"
+fn settled_rows(decisions: Map<Int, Decision>) -> Text {
+  if decisions.is_empty() { return "" }
+  " settled={decisions.keys().sorted().map(row => "{row + 1}").join(",")}"
 }
 
-fn symbol_text(symbol: Symbol) -> Text {
-  match symbol {
-    :letter(bubble) => letter(bubble)
+fn answer_text(shown: Answer) -> Text {
+  match shown {
+    :choice(bubble) => letter(bubble)
     :blank => "-"
     :void => "*"
     :ambiguous => "?"
