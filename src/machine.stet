@@ -3,16 +3,15 @@ import shared_state { SharedState, Table, Visitor }
 import ./answer { Answer, Decision }
 import ./form { Form }
 import ./grid { Grid, Packed }
+import ./kept { KeptDecision }
 import ./reader
 import ./refusal { Refusal }
-import ./scan as scans { KeptDecision, Scan, Status, View }
+import ./scan as scans { Scan, Status, View }
+import ./sheet_id { SheetId }
 
 const max_sheets = 20_000  // Between one reset and the next.
 
 pub shared port Scanner = SharedState<Machine>
-
-// Sheets are numbered from 1, in the order that they're loaded.
-pub type SheetId = Int
 
 // A place in the hopper's queue. Each sheet that joins it takes the next turn.
 type Turn = Int
@@ -63,7 +62,7 @@ pub type Machine {
 
   // It has the same room for decisions all along, so none has to be found when memory is full.
   claim every id: SheetId {
-    if @sheets.get(id) is some(sheet) { scans.has_room(sheet.kept, sheet.packed.height) }
+    if @sheets.get(id) is some(sheet) { kept.has_room(sheet.kept, sheet.packed.height) }
   }
 
   // The sheets in a tray came one at a time, and before any that's still to come.
@@ -101,14 +100,14 @@ pub type Machine {
 
   // A sheet has no decisions while it's dragged by another, and only its own moves change them.
   claim every id: SheetId {
-    if @stuck_to.get(id) is some(below) { scans.holds_nothing(@kept_for(below)) }
+    if @stuck_to.get(id) is some(below) { kept.holds_nothing(@kept_for(below)) }
   }
   claim every method except [eject, refeed, reset] {
     every id: SheetId {
       if id < old @next_to_load {
         @kept_for(id) == (old self).kept_for(id)
       } else {
-        scans.holds_nothing(@kept_for(id))
+        kept.holds_nothing(@kept_for(id))
       }
     }
   }
@@ -228,8 +227,8 @@ pub fn Machine.load(edit self, grid: Grid) -> SheetId {
 
   if @loaded() >= max_sheets { fail Refusal.full }
   id = @next_to_load
-  kept = scans.nothing_kept(grid.lines.size)
-  @sheets.put(id, Sheet { packed: Frozen.of(grid.packed()), kept })
+  places = kept.empty_places(grid.lines.size)
+  @sheets.put(id, Sheet { packed: Frozen.of(grid.packed()), kept: places })
   @hopper.put(@back, id)
   @back += 1
   @next_to_load += 1
@@ -268,11 +267,7 @@ pub fn Machine.feed(edit self) -> Scan {
   }
 
   claim if succeeds { result.form == old @form }
-  claim if succeeds { result.is_resumed_from((old self).kept_for(result.id)) }
-  claim if succeeds and scans.holds_nothing((old self).kept_for(result.id)) {
-    result.decisions.is_empty()
-  }
-
+  claim if succeeds { kept.is_resumed_from(result, (old self).kept_for(result.id)) }
   claim if succeeds and result.dragged is none {
     old @form is some(form)
       and (old @sheets).get(result.id) is some(sheet)
@@ -283,7 +278,8 @@ pub fn Machine.feed(edit self) -> Scan {
   form = @form else fail Refusal.no_form
   id = @hopper.get(@front) else fail Refusal.hopper_empty
   sheet = @sheets.at(id)
-  scan = Scan(id, @stuck_to.get(id), form, sheet.packed.value.unpacked()).resumed(sheet.kept)
+  grid = sheet.packed.value.unpacked()
+  scan = kept.resume(Scan(id, @stuck_to.get(id), form, grid), sheet.kept)
   @hopper.remove(@front)
   if scan.dragged is not none { @hopper.remove(@front + 1) }
   @path = Frozen.of(scan)
@@ -387,7 +383,7 @@ pub fn Machine.eject(edit self, id: SheetId, wanted: Tray, answers: List<Answer>
   // A sheet that was read is set aside with just the decisions that it had in the path, and no
   // other gets them.
   claim if succeeds and result is :aside and old @path is some(scan) {
-    scan.reading is :unreadable(_) or scan.value.is_kept_in(@kept_for(id))
+    scan.reading is :unreadable(_) or kept.is_kept_in(scan.value, @kept_for(id))
   }
 
   claim every other: SheetId {
@@ -406,7 +402,7 @@ pub fn Machine.eject(edit self, id: SheetId, wanted: Tray, answers: List<Answer>
     @sheets.remove(id)
   } else if scan.reading is :rows(_, _) {  // After a fault, it keeps those that it came with.
     edit sheet = @sheets.at_to_edit(id)
-    sheet.kept = scan.value.kept(sheet.packed.height)
+    sheet.kept = kept.decisions_of(scan.value, sheet.packed.height)
   }
 
   edit pile = if tray is :accepted { @accepted } else { @aside }
@@ -434,7 +430,7 @@ pub fn Machine.refeed(edit self, id: SheetId, keeps_decisions: Bool) {
   // Its decisions go with it exactly when that's asked for, and other sheets keep theirs.
   claim every other: SheetId {
     if succeeds and other == id and not keeps_decisions {
-      scans.holds_nothing(@kept_for(other))
+      kept.holds_nothing(@kept_for(other))
     } else {
       @kept_for(other) == (old self).kept_for(other)
     }
@@ -443,7 +439,7 @@ pub fn Machine.refeed(edit self, id: SheetId, keeps_decisions: Bool) {
   if not @aside.has(id) { fail Refusal.not_aside }
   if not keeps_decisions {
     edit sheet = @sheets.at_to_edit(id)
-    sheet.kept = scans.nothing_kept(sheet.packed.height)
+    sheet.kept = kept.empty_places(sheet.packed.height)
   }
 
   @aside.remove(id)

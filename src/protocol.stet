@@ -2,8 +2,9 @@
 import ./answer { Answer, Decision }
 import ./form { Form }
 import ./grid { Grid }
-import ./machine { SheetId, Tray }
+import ./machine { Tray }
 import ./refusal { Refusal }
+import ./sheet_id { SheetId }
 
 pub type Request =
   | set_form(Form)

@@ -1,8 +1,9 @@
 // The wording of replies. README.md describes it.
 import ./answer { Answer, Decision }
 import ./bubbles { Row }
-import ./machine { Counts, SheetId }
+import ./machine { Counts }
 import ./scan as scans { Scan, Status, View }
+import ./sheet_id { SheetId }
 
 pub fn counts(all: Counts) -> Text {
   "OK loaded={all.loaded} hopper={all.hopper} path={all.path}"
