@@ -3,27 +3,21 @@ import shared_state { SharedState, Table, Visitor }
 import ./answer { Answer, Decision }
 import ./form { Form }
 import ./grid { Grid, Packed }
+import ./hopper { Hopper }
 import ./kept { KeptDecision }
 import ./reader
 import ./refusal { Refusal }
 import ./scan as scans { Scan, Status, View }
 import ./sheet_id { SheetId }
+import ./trays { Tray, Trays }
 
 const max_sheets = 20_000  // Between one reset and the next.
 
 pub shared port Scanner = SharedState<Machine>
 
-// A place in the hopper's queue. Each sheet that joins it takes the next turn.
-type Turn = Int
-
-pub type Tray = accepted | aside
-
 // `kept` is the decisions that it was last set aside with, unless a REFEED has discarded them. They
 // have no table of their own, since that would have to grow after the last load that memory allows.
 data Sheet { packed: Frozen<Packed>, kept: List<KeptDecision?> }
-
-// A sheet in a tray. `arrival` is how many sheets had come to either tray before it.
-data Stacked { status: Status, arrival: Int }
 
 pub data Counts { loaded: Int, hopper: Int, path: Int, accepted: Int, aside: Int }
 
@@ -32,32 +26,26 @@ pub type Machine {
   first_id: SheetId = 1,  // The first number since the last reset.
   next_to_load: SheetId = 1,
   sheets: Table<SheetId, Sheet> = Table(),  // Those that may yet be fed.
-  hopper: Table<Turn, SheetId> = Table(),
-  front: Turn = 0,
-  back: Turn = 0,  // Just past the last sheet.
+  hopper: Hopper = Hopper(),
   stuck_to: Table<SheetId, SheetId> = Table(),  // For each top sheet of a pair, the one below it.
   path: Frozen<Scan>? = none,  // Frozen, like the form, so that each change doesn't copy it.
-  accepted: Table<SheetId, Stacked> = Table(),
-  aside: Table<SheetId, Stacked> = Table(),
-  arrivals: Int = 0,
+  trays: Trays = Trays(),
 }
   // No sheet is lost or counted twice.
-  claim @hopper.size() + count_in(@path) + @accepted.size() + @aside.size()
+  claim @hopper.size() + count_in(@path) + @trays.accepted.size() + @trays.aside.size()
     == @next_to_load - @first_id
   claim 1 <= @first_id <= @next_to_load
-  claim @hopper.size() == @back - @front
-  claim every turn: Turn { @hopper.has(turn) == (@front <= turn < @back) }
-  claim every turn in @front..@back {
-    every later in turn + 1..@back { @hopper.get(turn) != @hopper.get(later) }
-  }
   claim every id: SheetId {
-    Int(@is_in_hopper(id)) + Int(is_in(@path, id)) + Int(@accepted.has(id)) + Int(@aside.has(id))
+    Int(@hopper.has(id))
+        + Int(is_in(@path, id))
+        + Int(@trays.accepted.has(id))
+        + Int(@trays.aside.has(id))
       == Int(@first_id <= id < @next_to_load)
   }
 
   // A sheet has its grid until it's accepted.
   claim every id: SheetId {
-    @sheets.has(id) == (@first_id <= id < @next_to_load and not @accepted.has(id))
+    @sheets.has(id) == (@first_id <= id < @next_to_load and not @trays.accepted.has(id))
   }
 
   // It has the same room for decisions all along, so none has to be found when memory is full.
@@ -65,18 +53,13 @@ pub type Machine {
     if @sheets.get(id) is some(sheet) { kept.has_room(sheet.kept, sheet.packed.height) }
   }
 
-  // The sheets in a tray came one at a time, and before any that's still to come.
-  claim is_in_sequence(@accepted, @arrivals) and is_in_sequence(@aside, @arrivals)
-
-  // The accepted stack has only sheets that were read with confidence, or were settled.
-  claim every id: SheetId {
-    if @accepted.get(id) is some(sheet) { sheet.status is :clear | :settled }
-  }
-
   // Neither sheet of a stuck pair is ever accepted, and those in the aside tray aren't stuck.
   claim every id: SheetId {
     if @stuck_to.get(id) is some(below) {
-      not (@accepted.has(id) or @accepted.has(below) or @aside.has(id) or @aside.has(below))
+      not (@trays.accepted.has(id)
+        or @trays.accepted.has(below)
+        or @trays.aside.has(id)
+        or @trays.aside.has(below))
     }
   }
 
@@ -86,7 +69,7 @@ pub type Machine {
       @first_id <= id and below == id + 1 and below < @next_to_load and not @stuck_to.has(below)
     }
   }
-  claim every turn in @front..@back {
+  claim every turn in @hopper.front..@hopper.back {
     if @hopper.get(turn) is some(id) and @stuck_to.get(id) is some(below) {
       @hopper.get(turn + 1) == below
     }
@@ -123,7 +106,7 @@ pub type Machine {
   // A pair stays stuck until it's set aside, and a sheet that's alone stays alone.
   claim every method except [reset] {
     every id in 0..old @next_to_load {
-      @aside.has(id) or @stuck_to.get(id) == (old @stuck_to).get(id)
+      @trays.aside.has(id) or @stuck_to.get(id) == (old @stuck_to).get(id)
     }
   }
 
@@ -136,22 +119,22 @@ pub type Machine {
     }
   }
   claim every method except [reset] {
-    every turn in @front..old @back { @hopper.get(turn) == (old @hopper).get(turn) }
+    every turn in @hopper.front..old @hopper.back { @hopper.get(turn) == (old @hopper).get(turn) }
   }
 
   // Each part of the machine is left alone by all but the commands that are listed for it. Their
   // own claims say what those do.
   claim every method except [set_form, reset] { @form == old @form }
   claim every method except [load, load_stuck] { @next_to_load == old @next_to_load }
-  claim every method except [load, load_stuck, refeed, reset] { @back == old @back }
-  claim every method except [feed, reset] { @front == old @front }
+  claim every method except [load, load_stuck, refeed, reset] { @hopper.back == old @hopper.back }
+  claim every method except [feed, reset] { @hopper.front == old @hopper.front }
   claim every method except [feed, settle, eject, reset] { @path == old @path }
   claim every method except [reset] { @first_id == old @first_id }
   claim every method except [eject, reset] {
-    every id: SheetId { @accepted.get(id) == (old @accepted).get(id) }
+    every id: SheetId { @trays.accepted.get(id) == (old @trays.accepted).get(id) }
   }
   claim every method except [eject, refeed, reset] {
-    every id: SheetId { @aside.get(id) == (old @aside).get(id) }
+    every id: SheetId { @trays.aside.get(id) == (old @trays.aside).get(id) }
   }
 
   // A refused command changes nothing.
@@ -159,21 +142,8 @@ pub type Machine {
     if fails { identical(self, old self) }
   }
 
-spec fn Machine.is_in_hopper(self, id: SheetId) -> Bool {
-  any turn in @front..@back { @hopper.get(turn) == id }
-}
-
 spec fn Machine.kept_for(self, id: SheetId) -> [KeptDecision?] {
   if @sheets.get(id) is some(sheet) { sheet.kept } else { [] }
-}
-
-spec fn is_in_sequence(tray: Table<SheetId, Stacked>, arrivals: Int) -> Bool {
-  every id: SheetId {
-    if tray.get(id) is some(sheet) {
-      sheet.arrival < arrivals
-        and every other: SheetId { other == id or tray.get(other)?.arrival != sheet.arrival }
-    }
-  }
 }
 
 spec fn is_in(path: Frozen<Scan>?, id: SheetId) -> Bool {
@@ -189,8 +159,7 @@ fn Machine.visit_tables(edit self, edit visitor: Visitor) {
   @sheets.visit(edit visitor)
   @hopper.visit(edit visitor)
   @stuck_to.visit(edit visitor)
-  @accepted.visit(edit visitor)
-  @aside.visit(edit visitor)
+  @trays.visit(edit visitor)
 }
 
 pub fn new() -> SharedState<Machine> { shared_state.new(Machine {}, Machine.visit_tables) }
@@ -223,14 +192,15 @@ pub fn Machine.load(edit self, grid: Grid) -> SheetId {
       and not @stuck_to.has(result)
   }
 
-  claim if succeeds { @hopper.get(old @back) == result and @back == old @back + 1 }
+  claim if succeeds {
+    @hopper.get(old @hopper.back) == result and @hopper.back == old @hopper.back + 1
+  }
 
   if @loaded() >= max_sheets { fail Refusal.full }
   id = @next_to_load
   places = kept.empty_places(grid.lines.size)
   @sheets.put(id, Sheet { packed: Frozen.of(grid.packed()), kept: places })
-  @hopper.put(@back, id)
-  @back += 1
+  @hopper.push(id)
   @next_to_load += 1
   id
 }
@@ -248,7 +218,7 @@ pub fn Machine.load_stuck(edit self, top: Grid, bottom: Grid) -> (SheetId, Sheet
   }
 
   claim if succeeds {
-    @hopper.get(old @back) == result.0 and @back == old @back + 2
+    @hopper.get(old @hopper.back) == result.0 and @hopper.back == old @hopper.back + 2
   }
 
   if @loaded() + 2 > max_sheets { fail Refusal.full }
@@ -260,10 +230,13 @@ pub fn Machine.load_stuck(edit self, top: Grid, bottom: Grid) -> (SheetId, Sheet
 
 // Reads the sheet at the front of the hopper, which then waits in the path.
 pub fn Machine.feed(edit self) -> Scan {
-  claim succeeds == (old @path is none and old @form is not none and old @front < old @back)
+  claim succeeds
+    == (old @path is none and old @form is not none and old @hopper.front < old @hopper.back)
   claim @loaded() == old @loaded()
   claim if succeeds {
-    result.id == (old @hopper).get(old @front) and @path is some(scan) and scan.value == result
+    result.id == (old @hopper).get(old @hopper.front)
+      and @path is some(scan)
+      and scan.value == result
   }
 
   claim if succeeds { result.form == old @form }
@@ -276,14 +249,13 @@ pub fn Machine.feed(edit self) -> Scan {
 
   if @path is not none { fail Refusal.path_occupied }
   form = @form else fail Refusal.no_form
-  id = @hopper.get(@front) else fail Refusal.hopper_empty
+  id = @hopper.get(@hopper.front) else fail Refusal.hopper_empty
   sheet = @sheets.at(id)
   grid = sheet.packed.value.unpacked()
   scan = kept.resume(Scan(id, @stuck_to.get(id), form, grid), sheet.kept)
-  @hopper.remove(@front)
-  if scan.dragged is not none { @hopper.remove(@front + 1) }
+  @hopper.remove_front()
+  if scan.dragged is not none { @hopper.remove_front() }
   @path = Frozen.of(scan)
-  @front += count_in(@path)
   scan
 }
 
@@ -360,23 +332,24 @@ pub fn Machine.eject(edit self, id: SheetId, wanted: Tray, answers: List<Answer>
 
   // What was in the path goes to the tray that's reported, and nothing else moves.
   claim every other: SheetId {
-    @accepted.has(other)
-        == ((old @accepted).has(other)
+    @trays.accepted.has(other)
+        == ((old @trays.accepted).has(other)
           or (succeeds and result is :accepted and is_in(old @path, other)))
-      and @aside.has(other)
-        == ((old @aside).has(other) or (succeeds and result is :aside and is_in(old @path, other)))
+      and @trays.aside.has(other)
+        == ((old @trays.aside).has(other)
+          or (succeeds and result is :aside and is_in(old @path, other)))
   }
 
   // A sheet is listed last, with the status that it had in the path, and the others keep their
   // places and statuses. A pair's top sheet comes first.
   claim every other: SheetId {
     if succeeds and old @path is some(scan) and is_in(old @path, other) {
-      (@accepted.get(other) else @aside.get(other)) is some(sheet)
+      (@trays.accepted.get(other) else @trays.aside.get(other)) is some(sheet)
         and sheet.status == scan.value.status()
-        and sheet.arrival == old @arrivals + Int(other != id)
+        and sheet.arrival == old @trays.arrivals + Int(other != id)
     } else {
-      @accepted.get(other) == (old @accepted).get(other)
-        and @aside.get(other) == (old @aside).get(other)
+      @trays.accepted.get(other) == (old @trays.accepted).get(other)
+        and @trays.aside.get(other) == (old @trays.aside).get(other)
     }
   }
 
@@ -396,7 +369,7 @@ pub fn Machine.eject(edit self, id: SheetId, wanted: Tray, answers: List<Answer>
   }
 
   status = scan.value.status()
-  tray = if status is :clear | :settled { wanted } else { Tray.aside }
+  tray = trays.tray_for(status, wanted)
   @path = none
   if tray is :accepted {
     @sheets.remove(id)
@@ -405,13 +378,10 @@ pub fn Machine.eject(edit self, id: SheetId, wanted: Tray, answers: List<Answer>
     sheet.kept = kept.decisions_of(scan.value, sheet.packed.height)
   }
 
-  edit pile = if tray is :accepted { @accepted } else { @aside }
-  pile.put(id, Stacked { status, arrival: @arrivals })
-  @arrivals += 1
+  @trays.add(tray, id, status)
   if scan.dragged is some(below) {
     @stuck_to.remove(id)
-    pile.put(below, Stacked { status, arrival: @arrivals })
-    @arrivals += 1
+    @trays.add(tray, below, status)
   }
 
   tray
@@ -419,13 +389,18 @@ pub fn Machine.eject(edit self, id: SheetId, wanted: Tray, answers: List<Answer>
 
 // Moves a sheet from the aside tray to the back of the hopper, where it's stuck to no other.
 pub fn Machine.refeed(edit self, id: SheetId, keeps_decisions: Bool) {
-  claim if (old @aside).has(id) { succeeds } else { fails Refusal.not_aside }
-  claim if succeeds { @hopper.get(old @back) == id and @back == old @back + 1 }
+  claim if (old @trays.aside).has(id) { succeeds } else { fails Refusal.not_aside }
   claim if succeeds {
-    not (@aside.has(id) or @stuck_to.has(id) or @stuck_to.has(id - 1))
+    @hopper.get(old @hopper.back) == id and @hopper.back == old @hopper.back + 1
   }
 
-  claim every other: SheetId { other == id or @aside.get(other) == (old @aside).get(other) }
+  claim if succeeds {
+    not (@trays.aside.has(id) or @stuck_to.has(id) or @stuck_to.has(id - 1))
+  }
+
+  claim every other: SheetId {
+    other == id or @trays.aside.get(other) == (old @trays.aside).get(other)
+  }
 
   // Its decisions go with it exactly when that's asked for, and other sheets keep theirs.
   claim every other: SheetId {
@@ -436,66 +411,34 @@ pub fn Machine.refeed(edit self, id: SheetId, keeps_decisions: Bool) {
     }
   }
 
-  if not @aside.has(id) { fail Refusal.not_aside }
+  if not @trays.aside.has(id) { fail Refusal.not_aside }
   if not keeps_decisions {
     edit sheet = @sheets.at_to_edit(id)
     sheet.kept = kept.empty_places(sheet.packed.height)
   }
 
-  @aside.remove(id)
-  @hopper.put(@back, id)
-  @back += 1
-}
-
-spec fn Machine.in_tray(self, tray: Tray, id: SheetId) -> Stacked? {
-  match tray {
-    :accepted => @accepted.get(id)
-    :aside => @aside.get(id)
-  }
+  @trays.remove_from_aside(id)
+  @hopper.push(id)
 }
 
 // Lists a tray's sheets, in the order that they last arrived.
 pub fn Machine.contents(self, tray: Tray) -> List<(SheetId, Status)> {
-  claim every (id, status) in result { @in_tray(tray, id)?.status == status }
-  claim every id: SheetId {
-    if @in_tray(tray, id) is some(sheet) { result.has((id, sheet.status)) }
-  }
+  claim result == @trays.contents(tray, @first_id, @next_to_load)
 
-  claim every at in 1..result.size {
-    @in_tray(tray, result[at - 1].0) is some(earlier)
-      and @in_tray(tray, result[at].0) is some(later)
-      and earlier.arrival < later.arrival
-  }
-
-  sheets = if tray is :accepted { @accepted } else { @aside }
-  var ids = List<SheetId>()
-  for id in @first_id..@next_to_load {
-    invariant every other: SheetId { ids.has(other) == (other < id and sheets.has(other)) }
-    invariant ids.all_distinct(each => each)
-
-    if sheets.has(id) { ids.push(id) }
-  }
-
-  // Sorting keeps each sheet once, and no two sheets arrived together.
-  spec unsorted = ids
-  ids.sort_by_int(id => sheets.at(id).arrival)
-  proof permutation_distinct(ids, unsorted, id => id)
-  prove every id: SheetId { ids.has(id) == sheets.has(id) }
-  prove every at in 1..ids.size { sheets.at(ids[at - 1]).arrival <= sheets.at(ids[at]).arrival }
-  ids.map(id => (id, sheets.at(id).status))
+  @trays.contents(tray, @first_id, @next_to_load)
 }
 
 pub fn Machine.counts(self) -> Counts {
   claim result.hopper + result.path + result.accepted + result.aside == result.loaded
   claim result.loaded == @next_to_load - @first_id
-  claim result.hopper == @back - @front
-  claim result.accepted == @accepted.size() and result.aside == @aside.size()
+  claim result.hopper == @hopper.back - @hopper.front
+  claim result.accepted == @trays.accepted.size() and result.aside == @trays.aside.size()
 
   Counts {
     loaded: @loaded(),
     hopper: @hopper.size(),
     path: count_in(@path),
-    accepted: @accepted.size(),
-    aside: @aside.size(),
+    accepted: @trays.accepted.size(),
+    aside: @trays.aside.size(),
   }
 }

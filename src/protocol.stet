@@ -2,9 +2,9 @@
 import ./answer { Answer, Decision }
 import ./form { Form }
 import ./grid { Grid }
-import ./machine { Tray }
 import ./refusal { Refusal }
 import ./sheet_id { SheetId }
+import ./trays { Tray }
 
 pub type Request =
   | set_form(Form)
