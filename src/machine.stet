@@ -31,44 +31,41 @@ pub type Machine {
   path: Frozen<Scan>? = none,  // Frozen, like the form, so that each change doesn't copy it.
   trays: Trays = Trays(),
 }
+  // ## Sheets
   // No sheet is lost or counted twice.
+  claim 1 <= @first_id <= @next_to_load
   claim @hopper.size() + count_in(@path) + @trays.accepted.size() + @trays.aside.size()
     == @next_to_load - @first_id
-  claim 1 <= @first_id <= @next_to_load
-  claim every id: SheetId {
-    Int(@hopper.has(id))
-        + Int(is_in(@path, id))
-        + Int(@trays.accepted.has(id))
-        + Int(@trays.aside.has(id))
-      == Int(@first_id <= id < @next_to_load)
-  }
+  claim every id: SheetId { @places_of(id) == Int(@first_id <= id < @next_to_load) }
 
-  // A sheet has its grid until it's accepted.
+  // A sheet has its grid until it's accepted. That's what is fed, and it's never altered.
   claim every id: SheetId {
     @sheets.has(id) == (@first_id <= id < @next_to_load and not @trays.accepted.has(id))
   }
-
-  // It has the same room for decisions all along, so none has to be found when memory is full.
-  claim every id: SheetId {
-    if @sheets.get(id) is some(sheet) { kept.has_room(sheet.kept, sheet.packed.height) }
-  }
-
-  // Neither sheet of a stuck pair is ever accepted, and those in the aside tray aren't stuck.
-  claim every id: SheetId {
-    if @stuck_to.get(id) is some(below) {
-      not (@trays.accepted.has(id)
-        or @trays.accepted.has(below)
-        or @trays.aside.has(id)
-        or @trays.aside.has(below))
+  claim if @path is some(scan) { scan.sheet == @grid_of(scan.id) }
+  claim every method {
+    every id: SheetId {
+      if @sheets.has(id) and id < old @next_to_load { @grid_of(id) == (old self).grid_of(id) }
     }
   }
 
-  // A stuck pair is two neighbors, which move together, and are never read.
+  // A sheet keeps its turn while it's in the hopper.
+  claim every method except [reset] {
+    every turn in @hopper.front..old @hopper.back { @hopper.get(turn) == (old @hopper).get(turn) }
+  }
+
+  // ## Stuck pairs
+  // A pair is two neighbors, and neither of them is in a tray. So neither is ever accepted.
   claim every id: SheetId {
     if @stuck_to.get(id) is some(below) {
       @first_id <= id and below == id + 1 and below < @next_to_load and not @stuck_to.has(below)
     }
   }
+  claim every id: SheetId {
+    if @stuck_to.get(id) is some(below) { not (@trays.has(id) or @trays.has(below)) }
+  }
+
+  // They move together, and are never read.
   claim every turn in @hopper.front..@hopper.back {
     if @hopper.get(turn) is some(id) and @stuck_to.get(id) is some(below) {
       @hopper.get(turn + 1) == below
@@ -77,14 +74,28 @@ pub type Machine {
   claim if @path is some(scan) {
     scan.dragged == @stuck_to.get(scan.id)
       and (scan.dragged is none or scan.reading is :unreadable(:double_feed))
-      and scan.sheet == @sheets.get(scan.id)?.packed.grid
       and every id: SheetId { @stuck_to.get(id) != scan.id }
   }
 
-  // A sheet has no decisions while it's dragged by another, and only its own moves change them.
+  // A pair stays stuck until it's set aside, and a sheet that's alone stays alone.
+  claim every method except [reset] {
+    every id in 0..old @next_to_load {
+      @trays.aside.has(id) or @stuck_to.get(id) == (old @stuck_to).get(id)
+    }
+  }
+
+  // ## Kept decisions
+  // A sheet has the same room for them all along, so none has to be found when memory is full.
+  claim every id: SheetId {
+    if @sheets.get(id) is some(sheet) { kept.has_room(sheet.kept, sheet.packed.height) }
+  }
+
+  // The lower sheet of a pair has none.
   claim every id: SheetId {
     if @stuck_to.get(id) is some(below) { kept.holds_nothing(@kept_for(below)) }
   }
+
+  // A new sheet has none. After that, only these commands change them, as their own claims say.
   claim every method except [eject, refeed, reset] {
     every id: SheetId {
       if id < old @next_to_load {
@@ -95,33 +106,7 @@ pub type Machine {
     }
   }
 
-  // The harm: an operator's work is lost though the sheet wasn't read again, and nobody asked.
-  claim every method except [refeed, reset] {
-    every id in 0..old @next_to_load {
-      @kept_for(id) == (old self).kept_for(id)
-        or (old @path is some(scan) and scan.id == id and scan.reading is :rows(_, _))
-    }
-  }
-
-  // A pair stays stuck until it's set aside, and a sheet that's alone stays alone.
-  claim every method except [reset] {
-    every id in 0..old @next_to_load {
-      @trays.aside.has(id) or @stuck_to.get(id) == (old @stuck_to).get(id)
-    }
-  }
-
-  // A sheet isn't altered, and keeps its turn while it's in the hopper.
-  claim every method {
-    every id: SheetId {
-      if @sheets.has(id) and id < old @next_to_load {
-        @sheets.get(id)?.packed.grid == (old @sheets).get(id)?.packed.grid
-      }
-    }
-  }
-  claim every method except [reset] {
-    every turn in @hopper.front..old @hopper.back { @hopper.get(turn) == (old @hopper).get(turn) }
-  }
-
+  // ## What commands leave alone
   // Each part of the machine is left alone by all but the commands that are listed for it. Their
   // own claims say what those do.
   claim every method except [set_form, reset] { @form == old @form }
@@ -141,6 +126,15 @@ pub type Machine {
   claim every method {
     if fails { identical(self, old self) }
   }
+
+spec fn Machine.places_of(self, id: SheetId) -> Int {
+  Int(@hopper.has(id))
+    + Int(is_in(@path, id))
+    + Int(@trays.accepted.has(id))
+    + Int(@trays.aside.has(id))
+}
+
+spec fn Machine.grid_of(self, id: SheetId) -> Grid? { @sheets.get(id)?.packed.grid }
 
 spec fn Machine.kept_for(self, id: SheetId) -> [KeptDecision?] {
   if @sheets.get(id) is some(sheet) { sheet.kept } else { [] }
@@ -187,9 +181,7 @@ pub fn Machine.load(edit self, grid: Grid) -> SheetId {
   claim succeeds == (old @loaded() < 20_000)
   claim @loaded() == old @loaded() + Int(succeeds)
   claim if succeeds {
-    result == old @next_to_load
-      and @sheets.get(result)?.packed.grid == grid
-      and not @stuck_to.has(result)
+    result == old @next_to_load and @grid_of(result) == grid and not @stuck_to.has(result)
   }
 
   claim if succeeds {
@@ -213,9 +205,7 @@ pub fn Machine.load_stuck(edit self, top: Grid, bottom: Grid) -> (SheetId, Sheet
     result.0 == old @next_to_load and @stuck_to.get(result.0) == result.1
   }
 
-  claim if succeeds {
-    @sheets.get(result.0)?.packed.grid == top and @sheets.get(result.1)?.packed.grid == bottom
-  }
+  claim if succeeds { @grid_of(result.0) == top and @grid_of(result.1) == bottom }
 
   claim if succeeds {
     @hopper.get(old @hopper.back) == result.0 and @hopper.back == old @hopper.back + 2
@@ -353,38 +343,44 @@ pub fn Machine.eject(edit self, id: SheetId, wanted: Tray, answers: List<Answer>
     }
   }
 
-  // A sheet that was read is set aside with just the decisions that it had in the path, and no
-  // other gets them.
+  // A sheet that was read is set aside with just the decisions that it had in the path.
   claim if succeeds and result is :aside and old @path is some(scan) {
     scan.reading is :unreadable(_) or kept.is_kept_in(scan.value, @kept_for(id))
   }
 
+  // The harm: an operator's work is lost, though its sheet wasn't read again.
   claim every other: SheetId {
-    other == id or @kept_for(other) == (old self).kept_for(other)
+    @kept_for(other) == (old self).kept_for(other)
+      or (other == id and old @path is some(scan) and scan.reading is :rows(_, _))
   }
 
   scan = @named(id)
-  if answers is some(named) and (scan.reading is :unreadable(_) or scan.value.answers() != named) {
-    fail Refusal.answers_differ
-  }
+  if answers is some(named) and not scan.value.has_answers(named) { fail Refusal.answers_differ }
 
   status = scan.value.status()
   tray = trays.tray_for(status, wanted)
   @path = none
-  if tray is :accepted {
-    @sheets.remove(id)
-  } else if scan.reading is :rows(_, _) {  // After a fault, it keeps those that it came with.
-    edit sheet = @sheets.at_to_edit(id)
-    sheet.kept = kept.decisions_of(scan.value, sheet.packed.height)
+  @trays.add(tray, id, status)
+  match tray {
+    :accepted => @sheets.remove(id)
+    :aside => keep_decisions(edit @sheets, scan.value)
   }
 
-  @trays.add(tray, id, status)
   if scan.dragged is some(below) {
-    @stuck_to.remove(id)
+    @stuck_to.remove(id)  // A pair comes apart in the tray.
     @trays.add(tray, below, status)
   }
 
   tray
+}
+
+// After a fault, a sheet keeps the decisions that it came with.
+fn keep_decisions(edit sheets: Table<SheetId, Sheet>, scan: Scan) {
+  proved require sheets.get(scan.id) is some(sheet) and scan.sheet == sheet.packed.grid
+
+  if scan.reading is :unreadable(_) { return }
+  edit sheet = sheets.at_to_edit(scan.id)
+  sheet.kept = kept.decisions_of(scan, sheet.packed.height)
 }
 
 // Moves a sheet from the aside tray to the back of the hopper, where it's stuck to no other.

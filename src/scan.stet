@@ -74,6 +74,10 @@ pub fn Scan.answers(self) -> List<Answer> {
   })
 }
 
+pub fn Scan.has_answers(self, named: List<Answer>) -> Bool {
+  @reading is :rows(_, _) and @answers() == named
+}
+
 // For claims: there's no fault, and every row that was read as `?` has been settled.
 pub spec fn Scan.has_no_doubt(self) -> Bool {
   @reading is :rows(_, rows)

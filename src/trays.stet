@@ -37,6 +37,8 @@ pub spec fn Trays.in_tray(self, tray: Tray, id: SheetId) -> Stacked? {
   }
 }
 
+pub spec fn Trays.has(self, id: SheetId) -> Bool { @accepted.has(id) or @aside.has(id) }
+
 pub fn Trays.new() -> Trays { Trays {} }
 
 pub fn Trays.visit(edit self, edit visitor: Visitor) {
