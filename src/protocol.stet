@@ -21,30 +21,9 @@ pub type Request =
   | reset
 
 pub fn parse(line: [u8]) -> Request {
-  // A sheet is moved only by a line that names it, and is stacked only by STACK.
-  claim if succeeds and result is :eject(id, wanted, answers) {
-    line.word_list() is [command, number, ..]
-      and command == (if wanted is :accepted { "STACK" } else { "ASIDE" })
-      and parsed_int(number) == id
-      and line.word_list().size == (if answers is none { 2 } else { 3 })
-  }
-
-  // Its decisions are kept exactly when the line says `keep`.
-  claim if succeeds and result is :refeed(id, keeps_decisions) {
-    if keeps_decisions {
-      line.word_list() is ["REFEED", number, "keep"] and parsed_int(number) == id
-    } else {
-      line.word_list() is ["REFEED", number] and parsed_int(number) == id
-    }
-  }
-
-  // Two grids on a line are never loaded as anything but a stuck pair.
-  claim if succeeds and line.word_list() is ["LOAD", _, _] { result is :load_stuck(_, _) }
-
-  // Only RESET empties the machine.
-  claim if succeeds and result is :reset { line.word_list() is ["RESET"] }
-
-  // A form, a sheet or a settlement comes from all that was written for it, and only FEED feeds.
+  // A request comes from its own command, and from every word after it. So a sheet is moved only by
+  // a line that names it, and two grids are never loaded as anything but a stuck pair.
+  claim if succeeds { line.utf8() is not none }
   claim if succeeds and line.utf8() is some(whole) {
     written = whole.words().list()
     match result {
@@ -53,13 +32,25 @@ pub fn parse(line: [u8]) -> Request {
       :load_stuck(top, bottom) => written is ["LOAD", first, second]
         and grid.parse(first) == top
         and grid.parse(second) == bottom
-      :settle(id, decisions) => written is ["SETTLE", number, _, ..]
-        and parse_number(number) == id
-        and parse_decisions(written[2..]) == decisions
-      :eject(_, _, some(answers)) =>
-        written is ["STACK", _, list] and parse_answers(list) == answers
       :feed => written is ["FEED"]
-      :path | :eject(_, _, none) | :refeed(_, _) | :view(_, _) | :tray(_) | :count | :reset => true
+      :path => written is ["PATH"]
+      :eject(id, :accepted, none) => written is ["STACK", number] and parsed_int(number) == id
+      :eject(id, :accepted, some(answers)) => written is ["STACK", number, list]
+        and parsed_int(number) == id
+        and parse_answers(list) == answers
+      :eject(id, :aside, answers) =>
+        written is ["ASIDE", number] and parsed_int(number) == id and answers is none
+      :refeed(id, false) => written is ["REFEED", number] and parsed_int(number) == id
+      :refeed(id, true) => written is ["REFEED", number, "keep"] and parsed_int(number) == id
+      :view(id, row) => written is ["VIEW", number, row_number]
+        and parsed_int(number) == id
+        and parsed_int(row_number) == row + 1
+      :settle(id, decisions) => written is ["SETTLE", number, _, ..]
+        and parsed_int(number) == id
+        and parse_decisions(written[2..]) == decisions
+      :tray(tray) => written is ["TRAY", name] and Tray.from_name(name) == tray
+      :count => written is ["COUNT"]
+      :reset => written is ["RESET"]
     }
   }
 
@@ -81,11 +72,14 @@ pub fn parse(line: [u8]) -> Request {
     ["TRAY", name] => :tray(Tray.from_name(name) else fail Refusal.bad_arguments)
     ["COUNT"] => :count
     ["RESET"] => :reset
-    ["FORM" | "LOAD" | "FEED" | "PATH" | "STACK" | "ASIDE" | "TRAY" | "COUNT" | "RESET", ..] =>
-      fail Refusal.bad_arguments
-    ["REFEED" | "VIEW" | "SETTLE", ..] => fail Refusal.bad_arguments
+    [command, ..] if is_command(command) => fail Refusal.bad_arguments
     else => fail Refusal.unknown_command
   }
+}
+
+fn is_command(word: Str) -> Bool {
+  word is "FORM" | "LOAD" | "FEED" | "PATH" | "STACK" | "ASIDE" | "REFEED" | "VIEW" | "SETTLE"
+    | "TRAY" | "COUNT" | "RESET"
 }
 
 fn parse_number(word: Str) -> Int { word.parse_digits(10) else fail Refusal.bad_arguments }
@@ -95,6 +89,7 @@ fn parse_row(word: Str) -> Int { parse_number(word) - 1 }
 
 fn parse_grid(word: Str) -> Grid { grid.parse(word) else fail Refusal.bad_grid }
 
+// For claims: the one character that stands for an answer.
 spec fn spells(item: [u8], answer: Answer) -> Bool {
   item is [byte] and match answer {
     :choice(bubble) => bubble < 26 and byte == 'A' + bubble
