@@ -74,6 +74,16 @@ pub fn resume(take scan: Scan, places: [KeptDecision?]) -> Scan {
 
   var decisions = Map<Int, Decision>()
   for row, place in places {
+    invariant every any_row: Int {
+      if any_row < row
+          and kept_in(places, any_row) is some(kept)
+          and has_bubbles_of(scan, any_row, kept) {
+        decisions.get(any_row) == kept.decision
+      } else {
+        not decisions.has(any_row)
+      }
+    }
+
     kept = place else continue
     if scan.form.rows.get(row) is some(columns) and kept.outline.matches(columns) {
       decisions[row] = kept.decision

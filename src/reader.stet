@@ -42,44 +42,47 @@ spec fn has_no_pencil(form: Form, upright: Grid, marks: [Span]) -> Bool {
 
 // An upright sheet gets the first of these faults that it has, and is read if it has none. This is
 // README.md's table of statuses.
-spec fn has_right_status(reading: Reading, form: Form, upright: Grid) -> Bool {
+spec fn is_first_fault(fault: Fault?, form: Form, upright: Grid) -> Bool {
   track = upright.left_edge()
   marks = timing.dark_runs(track)
   if timing.is_smudged(track) {
-    reading is :unreadable(:smudged_timing)
+    fault is some(:smudged_timing)
   } else if timing.count_marks(track) != form.rows.size {
-    reading is :unreadable(:timing_count(expected, found))
+    fault is some(:timing_count(expected, found))
       and expected == form.rows.size
       and found == timing.count_marks(track)
   } else if timing.is_uneven(marks) {
-    reading is :unreadable(:uneven_timing)
+    fault is some(:uneven_timing)
   } else if any row in form.rows {
     any columns in row { columns.end - 1 >= upright.width - 1 }
   } {
-    reading is :unreadable(:too_narrow)
+    fault is some(:too_narrow)
   } else if any y in 0..upright.lines.size { stray.has_stray_ink(form, upright, marks, y) } {
-    reading is :unreadable(:stray_ink(line)) and stray.is_first_line(form, upright, marks, line)
+    fault is some(:stray_ink(line)) and stray.is_first_line(form, upright, marks, line)
   } else if has_no_pencil(form, upright, marks) and not is_unused(upright) {
-    reading is :unreadable(:blank_with_ink)
+    fault is some(:blank_with_ink)
   } else {
-    reading is :rows(_, _)
+    fault is none
   }
 }
 
-// If rows were read, the sheet came this way up, and they were read from these cells.
-spec fn is_read_as(reading: Reading, orientation: Orientation, upright: Grid) -> Bool {
-  :rows(aligned, _) = reading else return true
-  aligned.orientation == orientation and aligned.upright == upright
+// The reading is that of this upright sheet, which came this way up.
+spec fn is_read_as(reading: Reading, form: Form, orientation: Orientation, upright: Grid) -> Bool {
+  match reading {
+    :unreadable(fault) => is_first_fault(fault, form, upright)
+    :rows(aligned, _) => is_first_fault(none, form, upright)
+      and aligned.orientation == orientation
+      and aligned.upright == upright
+  }
 }
 
 pub fn read_sheet(form: Form, take sheet: Grid) -> Reading {
   // A sheet is turned only if its right edge isn't faint, and is refused only for a fault that it
   // has.
   claim if is_faint_in(old sheet, (old sheet).width - 1) {
-    has_right_status(result, form, old sheet) and is_read_as(result, :upright, old sheet)
+    is_read_as(result, form, :upright, old sheet)
   } else if is_faint_in(old sheet, 0) {
-    has_right_status(result, form, (old sheet).turned())
-      and is_read_as(result, :upside_down, (old sheet).turned())
+    is_read_as(result, form, :upside_down, (old sheet).turned())
   } else {
     result is :unreadable(:both_edges)
   }
@@ -96,7 +99,7 @@ pub fn read_sheet(form: Form, take sheet: Grid) -> Reading {
   // reported.
   claim if result is :rows(aligned, rows) {
     stray.lines_up(form, aligned.upright, aligned.marks) and every at, row in rows {
-      cells = judged_cells(aligned.upright, aligned.marks[at], form.rows[at])
+      cells = aligned.judged_cells(form, at)
       bubbles.is_right_answer(row.answer, cells) and row.erasures == bubbles.erasures_in(cells)
     }
   }
@@ -123,6 +126,12 @@ fn could_be_track(edge: [Darkness]) -> Bool { edge.any(cell => cell > max_faint)
 
 // Returns each row's timing mark and what it says, or fails with the sheet's first fault.
 fn read_upright(form: Form, sheet: Grid) -> (List<Span>, List<Row>) {
+  claim if fails Fault(fault) {
+    is_first_fault(fault, form, sheet)
+  } else {
+    is_first_fault(none, form, sheet)
+  }
+
   claim if succeeds {
     result.1.size == form.rows.size and timing.count_marks(sheet.left_edge()) == result.1.size
   }
@@ -151,19 +160,24 @@ fn read_upright(form: Form, sheet: Grid) -> (List<Span>, List<Row>) {
   if not form.fits(sheet.width) { fail Fault.too_narrow }
   if stray.first_line(form, sheet, marks) is some(line) { fail Fault.stray_ink(line) }
   rows = List.filled_by(marks.size, at => {
-    bubbles.read_row(judged_cells(sheet, marks[at], form.rows[at]))
+    bubbles.read_row(bubbles_in(sheet, marks[at], form.rows[at]))
   })
 
+  prove rows.all(row => row.answer is :blank) == has_no_pencil(form, sheet, marks)
   if rows.all(row => row.answer is :blank) and has_ink(sheet) { fail Fault.blank_with_ink }
   (marks, rows)
 }
 
-// The cells that one row's bubbles are judged from.
-pub fn judged_cells(upright: Grid, mark: Span, row: [Span]) -> List<Bubble> {
-  require mark.end <= upright.lines.size and every columns in row { columns.end <= upright.width }
-  claim result == row.map(columns => upright.patch(mark, columns))
-
+fn bubbles_in(upright: Grid, mark: Span, row: [Span]) -> List<Bubble> {
   row.map(columns => upright.patch(mark, columns))
+}
+
+// The cells that a row's bubbles were judged from.
+pub fn Aligned.judged_cells(self, form: Form, row: Int) -> List<Bubble> {
+  proved require stray.lines_up(form, @upright, @marks) and 0 <= row < form.rows.size
+  claim result == form.rows[row].map(columns => @upright.patch(@marks[row], columns))
+
+  bubbles_in(@upright, @marks[row], form.rows[row])
 }
 
 // Whether any cell between the edges is darker than the grain of the paper.

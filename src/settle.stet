@@ -10,44 +10,35 @@ pub fn Scan.view(self, row: Int) -> View {
     :rows(_, rows) => if 0 <= row < rows.size { succeeds } else { fails Refusal.bad_row }
   }
 
-  claim if succeeds {
-    result.bubbles == @judged_cells(row) and result.columns == @form.rows[row]
+  // These very cells give the answer and the erasures that were reported.
+  claim if succeeds and @reading is :rows(aligned, rows) {
+    result.columns == @form.rows[row]
+      and result.bubbles == aligned.judged_cells(@form.value, row)
+      and bubbles.is_right_answer(rows[row].answer, result.bubbles)
+      and rows[row].erasures == bubbles.erasures_in(result.bubbles)
   }
 
-  :rows(_, rows) = @reading else fail Refusal.unreadable
+  :rows(aligned, rows) = @reading else fail Refusal.unreadable
   if not (0 <= row < rows.size) { fail Refusal.bad_row }
-  View { bubbles: @judged_cells(row), columns: @form.rows[row] }
-}
-
-fn Scan.judged_cells(self, row: Int) -> List<Bubble> {
-  proved require @reading is :rows(_, rows) and 0 <= row < rows.size
-
-  // These very cells give the answer and the erasures that were reported.
-  claim @reading is :rows(aligned, rows)
-    and result == @form.rows[row].map(columns => aligned.upright.patch(aligned.marks[row], columns))
-    and bubbles.is_right_answer(rows[row].answer, result)
-    and rows[row].erasures == bubbles.erasures_in(result)
-
-  :rows(aligned, _) = @reading else panic("the sheet was read")
-  reader.judged_cells(aligned.upright, aligned.marks[row], @form.rows[row])
+  View { bubbles: aligned.judged_cells(@form.value, row), columns: @form.rows[row] }
 }
 
 // For claims: README.md's rule for one decision.
 pub spec fn Scan.refusal_of(self, row: Int, decision: Decision) -> Refusal? {
-  :rows(_, rows) = @reading else return :unreadable
+  :rows(aligned, rows) = @reading else return :unreadable
   if rows.get(row)?.answer is not some(:ambiguous) { return :bad_row }
   :choice(chosen) = decision else return none
-  cells = @judged_cells(row)
+  cells = aligned.judged_cells(@form.value, row)
   if chosen < cells.size and any cell in cells[chosen] { cell >= 4 } { none } else { :bad_answer }
 }
 
 fn Scan.objection_to(self, row: Int, decision: Decision) -> Refusal? {
   claim result == @refusal_of(row, decision)
 
-  :rows(_, rows) = @reading else return :unreadable
+  :rows(aligned, rows) = @reading else return :unreadable
   if not (0 <= row < rows.size and rows[row].answer is :ambiguous) { return :bad_row }
   :choice(chosen) = decision else return none
-  cells = @judged_cells(row)
+  cells = aligned.judged_cells(@form.value, row)
   bubble = cells.get(chosen) else return :bad_answer
   if bubbles.has_pencil(bubble) { none } else { :bad_answer }
 }
