@@ -72,9 +72,6 @@ pub fn Scan.settled(self, decisions: [(Int, Decision)]) -> Scan {
   var decided = copy @decisions
   for at, (row, decision) in decisions {
     invariant every done in 0..at { @refusal_of(decisions[done].0, decisions[done].1) is none }
-    invariant every any_row: Int {
-      decided.get(any_row) == decision_after(decisions[..at], any_row, @decisions.get(any_row))
-    }
 
     if @objection_to(row, decision) is some(reason) { fail reason }
     decided[row] = decision

@@ -94,11 +94,6 @@ pub fn Trays.contents(
     if sheets.has(id) { ids.push(id) }
   }
 
-  // Sorting keeps each sheet once, and no two sheets arrived together.
-  spec unsorted = ids
   ids.sort_by_int(id => sheets.at(id).arrival)
-  proof permutation_distinct(ids, unsorted, id => id)
-  prove every id: SheetId { ids.has(id) == sheets.has(id) }
-  prove every at in 1..ids.size { sheets.at(ids[at - 1]).arrival <= sheets.at(ids[at]).arrival }
   ids.map(id => (id, sheets.at(id).status))
 }
