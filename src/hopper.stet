@@ -31,6 +31,9 @@ pub fn Hopper.get(self, turn: Turn) -> SheetId? { @sheets.get(turn) }
 
 pub fn Hopper.push(edit self, id: SheetId) {
   proved require not @has(id)
+  claim @front == old @front and @back == old @back + 1 and @get(old @back) == id
+  claim every turn in @front..old @back { @get(turn) == (old self).get(turn) }
+  claim every other: SheetId { @has(other) == (other == id or (old self).has(other)) }
 
   @sheets.put(@back, id)
   @back += 1
@@ -38,6 +41,11 @@ pub fn Hopper.push(edit self, id: SheetId) {
 
 pub fn Hopper.remove_front(edit self) {
   proved require @front < @back
+  claim @front == old @front + 1 and @back == old @back
+  claim every turn in @front..@back { @get(turn) == (old self).get(turn) }
+  claim every id: SheetId {
+    @has(id) == ((old self).has(id) and (old self).get(old @front) != id)
+  }
 
   @sheets.remove(@front)
   @front += 1

@@ -377,6 +377,7 @@ pub fn Machine.eject(edit self, id: SheetId, wanted: Tray, answers: List<Answer>
 // After a fault, a sheet keeps the decisions that it came with.
 fn keep_decisions(edit sheets: Table<SheetId, Sheet>, scan: Scan) {
   proved require sheets.get(scan.id) is some(sheet) and scan.sheet == sheet.packed.grid
+  claim every id: SheetId { sheets.has(id) == (old sheets).has(id) }
 
   if scan.reading is :unreadable(_) { return }
   edit sheet = sheets.at_to_edit(scan.id)

@@ -163,6 +163,7 @@ fn read_upright(form: Form, sheet: Grid) -> (List<Span>, List<Row>) {
     bubbles.read_row(bubbles_in(sheet, marks[at], form.rows[at]))
   })
 
+  // This ties the rows to the pencil that `is_first_fault` looks for.
   prove rows.all(row => row.answer is :blank) == has_no_pencil(form, sheet, marks)
   if rows.all(row => row.answer is :blank) and has_ink(sheet) { fail Fault.blank_with_ink }
   (marks, rows)
