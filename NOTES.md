@@ -26,13 +26,10 @@ None.
 ## Other rules
 - A sheet or row number is written in digits, so `01` names the same row as `1`. A number with a
   sign, or of 2^63 or more, is `bad_arguments`.
-- A spill counts as 0 for the bubbles of both rows beside its line, and not only for its own.
-- Any fault, including stray ink, comes before an ambiguous row.
 - A sheet with clean edges has 0 timing marks.
 - A sheet stays in the path when its caller disconnects. Any caller may view, settle or move it.
 - Commands are in upper case. A line may end in LF or CR LF, and one that's blank or isn't UTF-8 is an
   unknown command.
-- A connection is closed after 5 minutes of silence, or if a request takes over 30 seconds to arrive.
 - A sheet in the aside tray keeps its grid and its decisions, so only accepting a sheet, or a reset,
   frees its memory.
 - Loads leave 4 MB of the usable memory for the trays and their listings. The measure isn't exact, so
